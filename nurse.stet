@@ -1,0 +1,1 @@
+// Watches a chain of molecular calculations, and says what to do in each round.
