@@ -1,0 +1,98 @@
+// Tells from a calculation's latest rounds whether it's getting anywhere.
+
+// What one round of refinement came to.
+pub data Reading { energy: F64, error: F64 }
+
+// How a calculation is going. It's `settled` once its error is small enough, and `broken` if its
+// energy or its error isn't a finite number.
+pub type Trend = settled | progressing | oscillating | stalled | broken
+
+// The error that a calculation has to get down to, and the rounds that it has for that.
+pub data Goal { error: F64, rounds_left: Int }
+
+// Two rounds in each half of the window are the fewest that can show a swing.
+pub const min_patience = 4
+pub type Patience = Int where it >= min_patience
+
+// The last `patience` readings of a calculation.
+pub type Watch { patience: Patience, window: List<Reading> = [] }
+
+pub fn Watch.new(patience: Patience) -> Watch { Watch { patience } }
+
+// Forgets the readings so far, which say nothing about a new start or a new step size.
+pub fn Watch.reset(edit self) { @window.clear() }
+
+// Takes in a round. Until the window is full, a calculation has the benefit of the doubt.
+pub fn Watch.observe(edit self, reading: Reading, goal: Goal) -> Trend {
+  claim (result is :broken) == not (reading.energy.is_finite() and reading.error.is_finite())
+  claim (result is :settled) == (result is not :broken and reading.error <= goal.error)
+
+  if not (reading.energy.is_finite() and reading.error.is_finite()) { return :broken }
+  if reading.error <= goal.error { return :settled }
+
+  if @window.size >= @patience { @window.remove(0) }
+  @window.push(reading)
+  if @window.size < @patience { :progressing } else { diagnose(@window, goal) }
+}
+
+fn diagnose(window: [Reading], goal: Goal) -> Trend {
+  require window.size >= min_patience
+
+  claim result is :progressing | :oscillating | :stalled
+
+  // Comparing averages keeps one lucky or unlucky round from deciding.
+  half = window.size / 2
+  gain = mean_log_error(window[..half]) - mean_log_error(window[window.size - half..])
+  if gain >= (2.0).ln() or is_sliding_downhill(window) { return :progressing }
+
+  // Steps that overshoot send the energy up and down, or up and up as the error grows.
+  moves = energy_moves(window)
+  if reversals(moves) >= 2 or (gain < 0.0 and moves.all(move => move is :up)) {
+    return :oscillating
+  }
+
+  // A slow calculation is left alone if it will get there in time.
+  gain_per_round = gain / F64(window.size - half)
+  gain_needed = window[window.size - 1].error.ln() - goal.error.ln()
+  if gain_per_round * F64(goal.rounds_left) >= gain_needed { :progressing } else { :stalled }
+}
+
+fn mean_log_error(readings: [Reading]) -> F64 {
+  var total = 0.0
+  for reading in readings { total += reading.error.ln() }
+  total / F64(readings.size)
+}
+
+// On the way from a poor solution to a better one, the error grows for a while, and only the
+// falling energy shows that all is well.
+fn is_sliding_downhill(window: [Reading]) -> Bool {
+  if not energy_moves(window).all(move => move is :down) { return false }
+  for i in 2..window.size {
+    if window[i - 2].error < window[i - 1].error < window[i].error { return true }
+  }
+
+  false
+}
+
+type Move = up | down | level
+
+fn energy_moves(window: [Reading]) -> List<Move> {
+  var moves = List<Move>()
+  for i in 1..window.size {
+    moves.push(energy_move(window[i - 1].energy, window[i].energy))
+  }
+
+  moves
+}
+
+// A change in the last few bits is only rounding.
+fn energy_move(from: F64, to: F64) -> Move {
+  noise = 16.0 * F64.epsilon() * from.abs()
+  if to - from > noise { :up } else if from - to > noise { :down } else { :level }
+}
+
+fn reversals(moves: [Move]) -> Int {
+  var turns = moves.filter(move => move is not :level)
+  turns.dedup()
+  max(turns.size - 1, 0)
+}
