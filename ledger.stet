@@ -1,0 +1,105 @@
+// Grants the rounds. Every order comes from here, so the budgets and the rule against repeating a
+// remedy hold whatever the rest of the library decides.
+
+import ./orders { Action, Order, Start, Step }
+
+// A round that's wanted, and hasn't been granted yet.
+pub data Request { point: Size, action: Action, start: Start, step: Step }
+
+pub data Attempt { start: Start, step: Step }
+pub data Account { rounds: Int, attempts: List<Attempt> }
+
+pub type Ledger {
+  pub readonly point_budget: Size,
+  pub readonly scan_budget: Size,
+  pub readonly accounts: List<Account>,
+  pub readonly granted: Int = 0,
+  // The order that's waiting for its report.
+  pub readonly current: Order? = none,
+  // Every order so far.
+  pub readonly history: ProofOnly<List<Order>> = proof_only([]),
+}
+  // **Budgets.**
+  claim @history.size == @granted and @granted <= @scan_budget
+  claim every point, account in @accounts {
+    account.rounds == @history.count(order => order.point == point)
+      and account.rounds <= @point_budget
+  }
+  claim every i, order in @history { order.round == i + 1 and order.point < @accounts.size }
+  claim if @current is some(order) { @granted > 0 and order == @history[@granted - 1] }
+  // **No repeats.**
+  claim every later in 0..@history.size {
+    every earlier in 0..later { not repeats(@history[later], @history[earlier]) }
+  }
+  claim every order in @history {
+    if order.action.is_remedy() { @accounts[order.point].has_tried(order.start, order.step) }
+  }
+  // Nor can a remedy pass under another name.
+  claim every i, order in @history {
+    order.action.loads_start() or (i > 0 and goes_on_from(order, @history[i - 1]))
+  }
+
+spec fn repeats(later: Order, earlier: Order) -> Bool {
+  later.action is not :carry_on | :aids_off
+    and earlier.action is not :carry_on | :aids_off
+    and later.point == earlier.point
+    and later.start == earlier.start
+    and later.step == earlier.step
+}
+
+spec fn goes_on_from(order: Order, last: Order) -> Bool {
+  order.point == last.point
+    and order.start == last.start
+    and (if order.action is :carry_on { order.step == last.step })
+    and (if order.action is :aids_off { order.step is :full })
+}
+
+pub fn Account.has_tried(self, start: Start, step: Step) -> Bool {
+  @attempts.has(Attempt { start, step })
+}
+
+pub fn Ledger.new(point_count: Size, point_budget: Size, scan_budget: Size) -> Ledger {
+  accounts = List.filled(point_count, Account { rounds: 0, attempts: [] })
+  Ledger { point_budget, scan_budget, accounts }
+}
+
+// Returns how many more rounds both budgets would allow a point.
+pub fn Ledger.rounds_left(self, point: Size) -> Int {
+  require point < @accounts.size
+
+  min(@point_budget - @accounts[point].rounds, @scan_budget - @granted)
+}
+
+pub spec fn Ledger.allows(self, request: Request) -> Bool {
+  request.point < @accounts.size
+    and @rounds_left(request.point) > 0
+    and (if request.action.is_remedy() {
+      not @accounts[request.point].has_tried(request.start, request.step)
+    })
+    and (request.action.loads_start() or (@current is some(last) and continues(request, last)))
+}
+
+spec fn continues(request: Request, last: Order) -> Bool {
+  request.point == last.point
+    and request.start == last.start
+    and (if request.action is :carry_on { request.step == last.step })
+    and (if request.action is :aids_off { request.step is :full })
+}
+
+// Charges a round to both budgets, and makes it the current order.
+pub fn Ledger.grant(edit self, request: Request) {
+  proved require @allows(request)
+
+  claim @current is some(order) and @history == old @history + [order]
+
+  Request { point, action, start, step } = request
+  order = Order { round: @granted + 1, point, action, start, step }
+  @granted += 1
+  @accounts[point].rounds += 1
+  if action.is_remedy() { @accounts[point].attempts.push(Attempt { start, step }) }
+  @current = order
+  @history = proof_only(@history + [order])
+}
+
+// Leaves no order waiting.
+pub fn Ledger.close(edit self) { @current = none }
