@@ -3,6 +3,8 @@
 
 import ./orders { Action, Order, Start, Step }
 
+pub type Budget = Int where it >= 0
+
 // A round that's wanted, and hasn't been granted yet.
 pub data Request { point: Size, action: Action, start: Start, step: Step }
 
@@ -10,8 +12,8 @@ pub data Attempt { start: Start, step: Step }
 pub data Account { rounds: Int, attempts: List<Attempt> }
 
 pub type Ledger {
-  pub readonly point_budget: Size,
-  pub readonly scan_budget: Size,
+  pub readonly point_budget: Budget,
+  pub readonly scan_budget: Budget,
   pub readonly accounts: List<Account>,
   pub readonly granted: Int = 0,
   // The order that's waiting for its report.
@@ -58,7 +60,7 @@ pub fn Account.has_tried(self, start: Start, step: Step) -> Bool {
   @attempts.has(Attempt { start, step })
 }
 
-pub fn Ledger.new(point_count: Size, point_budget: Size, scan_budget: Size) -> Ledger {
+pub fn Ledger.new(point_count: Size, point_budget: Budget, scan_budget: Budget) -> Ledger {
   accounts = List.filled(point_count, Account { rounds: 0, attempts: [] })
   Ledger { point_budget, scan_budget, accounts }
 }

@@ -1,1 +1,136 @@
-// Watches a chain of molecular calculations, and says what to do in each round.
+// Watches a chain of molecular calculations, and says what to do in each round. The C program asks
+// for an order, runs that one round, reports its energy and error, and asks again.
+
+import ./curve { Answer, Curve }
+import ./ledger { Ledger, Request }
+import ./orders { Order }
+import ./trend { Goal, Reading, Trend, Watch }
+
+pub data Settings {
+  // A point is accepted when its error is at most this.
+  tolerance: F64,
+  // The most rounds that one point may have, over all of its attempts.
+  point_budget: Int,
+  // The most rounds that the whole scan may have.
+  scan_budget: Int,
+  // How many rounds to watch before judging a calculation. It's at least 4, and 8 suits most.
+  patience: Int,
+}
+
+// Why a scan can't begin.
+pub type BadSetup =
+  | tolerance       // It has to be finite and above 0.
+  | budget          // Neither may be negative.
+  | patience        // It has to be at least 4.
+  | position(Size)  // The positions have to be finite, and all rising or all falling.
+
+// Why a report was refused. The scan is then as it was.
+pub type BadReport =
+  | wrong_round  // No order with that number is waiting, as when a round is reported twice.
+  | negative_error
+
+// What a round means for its point.
+pub type Verdict =
+  | working   // The next order is for the same point.
+  | accepted  // Save this round's answer as the point's own.
+  | gave_up   // The point has no answer.
+
+pub data Reply { trend: Trend, verdict: Verdict }
+
+// Why a point was left without an answer.
+pub type Reason = no_remedy_left | point_budget_spent | scan_budget_spent
+
+// Where a point stands. One without an answer is `pending` until the scan is over.
+pub type Status = pending | accepted(Answer) | failed(Reason)
+
+pub data Outcome { status: Status, rounds: Int }
+
+// A scan in progress. It belongs to one thread at a time.
+pub type Scan { tolerance: F64, curve: Curve, ledger: Ledger, watch: Watch }
+  claim @curve.answers.size == @ledger.accounts.size
+
+// Begins a scan with one point for each position, such as a bond's length or an angle.
+export fn Scan.new(positions: [F64], settings: Settings) -> Scan fails BadSetup {
+  Settings { tolerance, point_budget, scan_budget, patience } = settings
+  if not (tolerance.is_finite() and tolerance > 0.0) { fail :tolerance }
+  if point_budget < 0 or scan_budget < 0 { fail :budget }
+  if patience < trend.min_patience { fail :patience }
+  if curve.find_misplaced(positions) is some(index) { fail :position(index) }
+
+  var scan = Scan {
+    tolerance,
+    curve: Curve.new(positions),
+    ledger: Ledger.new(positions.size, point_budget, scan_budget),
+    watch: Watch.new(patience),
+  }
+
+  scan.move_on(0)
+  scan
+}
+
+// Returns the round to run now, or none if the scan is over. Asking again gives the same order, and
+// costs nothing from the budgets.
+export fn Scan.order(self) -> Order? { @ledger.current }
+
+// Takes in the result of the order with that round number. If the calculation broke down, report
+// NaN.
+export fn Scan.report(edit self, round: Int, energy: F64, error: F64) -> Reply fails BadReport {
+  order = @ledger.current else fail :wrong_round
+  if round != order.round { fail :wrong_round }
+  if error < 0.0 { fail :negative_error }
+
+  goal = Goal { error: @tolerance, rounds_left: @ledger.rounds_left(order.point) }
+  trend = @watch.observe(Reading { energy, error }, goal)
+  if trend is :settled {
+    @curve.keep(order.point, Answer { energy, error, round })
+    @move_on(order.point)
+    return Reply { trend, verdict: :accepted }
+  }
+
+  if trend is :progressing and goal.rounds_left > 0 {
+    @grant(Request { point: order.point, action: :carry_on, start: order.start, step: order.step })
+    return Reply { trend, verdict: :working }
+  }
+
+  @move_on(order.point)
+  Reply { trend, verdict: :gave_up }
+}
+
+// Returns where a point stands, or none if there's no such point.
+export fn Scan.outcome(self, point: Int) -> Outcome? {
+  rounds = (try @ledger.accounts.get(point)).rounds
+  if @curve.answers[point] is some(answer) { return Outcome { status: :accepted(answer), rounds } }
+  if @ledger.current is not none { return Outcome { status: :pending, rounds } }
+
+  reason: Reason = if rounds == @ledger.point_budget {
+    :point_budget_spent
+  } else if rounds == 0 or @ledger.granted == @ledger.scan_budget {
+    :scan_budget_spent
+  } else {
+    :no_remedy_left
+  }
+
+  Outcome { status: :failed(reason), rounds }
+}
+
+// Returns the number of rounds that have been granted, including one that's waiting for its report.
+export fn Scan.rounds_granted(self) -> Int { @ledger.granted }
+
+fn Scan.grant(edit self, request: Request) {
+  proved require @ledger.allows(request)
+
+  if request.action is not :carry_on { @watch.reset() }
+  @ledger.grant(request)
+}
+
+// Begins the next point, or ends the scan.
+fn Scan.move_on(edit self, from: Size) {
+  for point in from..@ledger.accounts.size {
+    if @ledger.rounds_left(point) > 0 and @ledger.accounts[point].attempts.is_empty() {
+      @grant(Request { point, action: :begin, start: :fresh_guess, step: :full })
+      return
+    }
+  }
+
+  @ledger.close()
+}
