@@ -4,6 +4,7 @@
 import ./curve { Answer, Curve }
 import ./ledger { Ledger, Request }
 import ./orders { Order }
+import ./remedy
 import ./trend { Goal, Reading, Trend, Watch }
 
 pub data Settings {
@@ -48,6 +49,7 @@ pub data Outcome { status: Status, rounds: Int }
 // A scan in progress. It belongs to one thread at a time.
 pub type Scan { tolerance: F64, curve: Curve, ledger: Ledger, watch: Watch }
   claim @curve.answers.size == @ledger.accounts.size
+  claim @tolerance.is_finite()
 
 // Begins a scan with one point for each position, such as a bond's length or an angle.
 export fn Scan.new(positions: [F64], settings: Settings) -> Scan fails BadSetup {
@@ -75,20 +77,38 @@ export fn Scan.order(self) -> Order? { @ledger.current }
 // Takes in the result of the order with that round number. If the calculation broke down, report
 // NaN.
 export fn Scan.report(edit self, round: Int, energy: F64, error: F64) -> Reply fails BadReport {
+  // **Acceptance.** A round is accepted exactly when it had no aid and met the tolerance.
+  spec passes = old @order() is some(last)
+    and last.step is :full
+    and energy.is_finite()
+    and error <= old @tolerance
+  claim if succeeds { (result.verdict is :accepted) == passes }
+
+  // A report is refused only for these reasons, and then it changes nothing.
+  claim succeeds == (old @order() is some(last) and last.round == round and not error < 0.0)
+  claim if fails { identical(self, old self) }
+
   order = @ledger.current else fail :wrong_round
   if round != order.round { fail :wrong_round }
   if error < 0.0 { fail :negative_error }
 
-  goal = Goal { error: @tolerance, rounds_left: @ledger.rounds_left(order.point) }
-  trend = @watch.observe(Reading { energy, error }, goal)
-  if trend is :settled {
+  rounds_left = @ledger.rounds_left(order.point)
+  goal = Goal { error: remedy.target_error(order.step, @tolerance), rounds_left }
+  var trend = @watch.observe(Reading { energy, error }, goal)
+
+  // An aided calculation that can't reach its stricter target may still pass without the aid.
+  is_stuck = trend is :oscillating | :stalled or (trend is :progressing and rounds_left == 1)
+  if is_stuck and error <= @tolerance { trend = :settled }
+
+  if trend is :settled and order.step is :full {
     @curve.keep(order.point, Answer { energy, error, round })
     @move_on(order.point)
     return Reply { trend, verdict: :accepted }
   }
 
-  if trend is :progressing and goal.rounds_left > 0 {
-    @grant(Request { point: order.point, action: :carry_on, start: order.start, step: order.step })
+  if rounds_left > 0
+      and remedy.follow_up(order, trend, @ledger.accounts[order.point]) is some(next) {
+    @grant(next)
     return Reply { trend, verdict: :working }
   }
 

@@ -81,3 +81,79 @@ test "positions may rise or fall, but not turn back or repeat" {
   expect Scan.new([1.0, 1.0], usual) fails :position(1)
   expect Scan.new([1.0, F64.nan()], usual) fails :position(1)
 }
+
+// Reports a swinging energy until the library notices.
+fn Scan.oscillate(edit self, error: F64 = 0.5) -> Reply {
+  for round in 0..3 { expect @tell(F64(round % 2), error).trend == :progressing }
+  @tell(1.0, error)
+}
+
+// Reports a level energy until the library notices.
+fn Scan.stall(edit self, error: F64 = 0.5) -> Reply {
+  for _ in 0..3 { expect @tell(0.0, error).trend == :progressing }
+  @tell(0.0, error)
+}
+
+fn Scan.next_move(self) -> (orders.Action, orders.Step) { (@waiting().action, @waiting().step) }
+
+test "oscillation gets ever smaller steps, each of them once" {
+  var scan = scan_of(1)
+  for step in orders.Step.all[1..] {
+    expect scan.oscillate() == Reply { trend: :oscillating, verdict: :working }
+    expect scan.next_move() == (:smaller_steps, step)
+  }
+
+  expect scan.oscillate().verdict == :gave_up
+  expect scan.status(0) == :failed(:no_remedy_left)
+}
+
+test "an answer that's found with smaller steps has to hold without them" {
+  var scan = scan_of(1)
+  _ = scan.oscillate()
+  expect scan.tell(-1.0, 5e-9) == Reply { trend: :progressing, verdict: :working }
+  expect scan.tell(-1.0, 0.0) == Reply { trend: :settled, verdict: :working }
+  expect scan.next_move() == (:aids_off, :full)
+  expect scan.tell(-1.25, 1e-8).verdict == :accepted
+  expect scan.status(0) == :accepted(Answer { energy: -1.25, error: 1e-8, round: 7 })
+}
+
+test "an answer that falls apart without the aid doesn't get the same step again" {
+  var scan = scan_of(1)
+  _ = scan.oscillate()
+  _ = scan.tell(-1.0, 0.0)
+  expect scan.oscillate(2e-8).verdict == :working
+  expect scan.next_move() == (:smaller_steps, :quarter)
+}
+
+test "the aid is switched off if the error is stuck within the tolerance" {
+  var scan = scan_of(1)
+  _ = scan.oscillate()
+  expect scan.stall(9e-9).trend == :settled
+  expect scan.next_move() == (:aids_off, :full)
+}
+
+test "the last round goes to the check, and without one the point isn't accepted" {
+  var scan =
+    scan_of(1, each(Settings { ..usual, point_budget: 6 }, Settings { ..usual, scan_budget: 6 }))
+  _ = scan.oscillate()
+  if each(true, false) {
+    _ = scan.tell(-1.0, 9e-9)
+    expect scan.tell(-1.0, 9e-9).verdict == :accepted
+  } else {
+    _ = scan.tell(-1.0, 0.1)
+    expect scan.tell(-1.0, 0.0).verdict == :gave_up
+  }
+}
+
+test "a stall gets one try at half steps" {
+  var scan = scan_of(1)
+  expect scan.stall() == Reply { trend: :stalled, verdict: :working }
+  expect scan.next_move() == (:smaller_steps, :half)
+  expect scan.stall() == Reply { trend: :stalled, verdict: :gave_up }
+}
+
+test "a breakdown loads the start again, with a smaller step" {
+  var scan = scan_of(1)
+  expect scan.tell(-1.0, F64.infinity()) == Reply { trend: :broken, verdict: :working }
+  expect scan.next_move() == (:restart, :half)
+}
