@@ -1,10 +1,11 @@
 // Watches a chain of molecular calculations, and says what to do in each round. The C program asks
 // for an order, runs that one round, reports its energy and error, and asks again.
 
-import ./curve { Answer, Curve }
-import ./ledger { Ledger, Request }
+import ./curve { Answer, Curve, find_misplaced }
+import ./ledger { Ledger }
 import ./orders { Order }
 import ./remedy
+import ./schedule
 import ./trend { Goal, Reading, Trend, Watch }
 
 pub data Settings {
@@ -34,7 +35,7 @@ pub type BadReport =
 pub type Verdict =
   | working   // The next order is for the same point.
   | accepted  // Save this round's answer as the point's own.
-  | gave_up   // The point has no answer.
+  | gave_up   // The point has no answer, unless a neighbor's later success brings it back.
 
 pub data Reply { trend: Trend, verdict: Verdict }
 
@@ -50,6 +51,13 @@ pub data Outcome { status: Status, rounds: Int }
 pub type Scan { tolerance: F64, curve: Curve, ledger: Ledger, watch: Watch }
   claim @curve.answers.size == @ledger.accounts.size
   claim @tolerance.is_finite()
+  // **Real starts.** An order only names the answer that's now saved for a shape next door.
+  claim if @ledger.current is some(order) and order.start is :neighbor(saved) {
+    (saved.point - order.point).abs() == 1
+      and saved.point < @curve.answers.size
+      and @curve.answers[saved.point] is some(answer)
+      and answer.round == saved.round
+  }
 
 // Begins a scan with one point for each position, such as a bond's length or an angle.
 export fn Scan.new(positions: [F64], settings: Settings) -> Scan fails BadSetup {
@@ -57,17 +65,12 @@ export fn Scan.new(positions: [F64], settings: Settings) -> Scan fails BadSetup 
   if not (tolerance.is_finite() and tolerance > 0.0) { fail :tolerance }
   if point_budget < 0 or scan_budget < 0 { fail :budget }
   if patience < trend.min_patience { fail :patience }
-  if curve.find_misplaced(positions) is some(index) { fail :position(index) }
+  if find_misplaced(positions) is some(index) { fail :position(index) }
 
-  var scan = Scan {
-    tolerance,
-    curve: Curve.new(positions),
-    ledger: Ledger.new(positions.size, point_budget, scan_budget),
-    watch: Watch.new(patience),
-  }
-
-  scan.move_on(0)
-  scan
+  curve = Curve.new(positions)
+  var ledger = Ledger.new(positions.size, point_budget, scan_budget)
+  if schedule.find_work(curve, ledger, 0) is some(request) { ledger.grant(request) }
+  Scan { tolerance, curve, ledger, watch: Watch.new(patience) }
 }
 
 // Returns the round to run now, or none if the scan is over. Asking again gives the same order, and
@@ -106,9 +109,11 @@ export fn Scan.report(edit self, round: Int, energy: F64, error: F64) -> Reply f
     return Reply { trend, verdict: :accepted }
   }
 
-  if rounds_left > 0
-      and remedy.follow_up(order, trend, @ledger.accounts[order.point]) is some(next) {
-    @grant(next)
+  account = @ledger.accounts[order.point]
+  other_start = schedule.next_start(@curve, account, order.point)
+  if rounds_left > 0 and remedy.follow_up(order, trend, account, other_start) is some(next) {
+    if next.action is not :carry_on { @watch.reset() }
+    @ledger.grant(next)
     return Reply { trend, verdict: :working }
   }
 
@@ -136,21 +141,14 @@ export fn Scan.outcome(self, point: Int) -> Outcome? {
 // Returns the number of rounds that have been granted, including one that's waiting for its report.
 export fn Scan.rounds_granted(self) -> Int { @ledger.granted }
 
-fn Scan.grant(edit self, request: Request) {
-  proved require @ledger.allows(request)
-
-  if request.action is not :carry_on { @watch.reset() }
-  @ledger.grant(request)
-}
-
-// Begins the next point, or ends the scan.
+// Begins the next piece of work, or ends the scan.
 fn Scan.move_on(edit self, from: Size) {
-  for point in from..@ledger.accounts.size {
-    if @ledger.rounds_left(point) > 0 and @ledger.accounts[point].attempts.is_empty() {
-      @grant(Request { point, action: :begin, start: :fresh_guess, step: :full })
-      return
-    }
-  }
+  require from < @ledger.accounts.size
 
-  @ledger.close()
+  @watch.reset()
+  if schedule.find_work(@curve, @ledger, from) is some(request) {
+    @ledger.grant(request)
+  } else {
+    @ledger.close()
+  }
 }

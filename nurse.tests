@@ -157,3 +157,56 @@ test "a breakdown loads the start again, with a smaller step" {
   expect scan.tell(-1.0, F64.infinity()) == Reply { trend: :broken, verdict: :working }
   expect scan.next_move() == (:restart, :half)
 }
+
+fn Scan.settle(edit self, energy: F64 = 0.0) { expect @tell(energy, 0.0).verdict == :accepted }
+
+fn Scan.next_start(self) -> (Int, orders.Action, orders.Start) {
+  order = @waiting()
+  (order.point, order.action, order.start)
+}
+
+fn saved(point: Size, round: Int) -> orders.Start { :neighbor(orders.SavedAnswer { point, round }) }
+
+test "a point begins from its neighbor's answer, and falls back on a fresh guess" {
+  var scan = scan_of(2)
+  scan.settle()
+  expect scan.next_start() == (1, :begin, saved(0, 1))
+  for _ in orders.Step.all { expect scan.oscillate().verdict == :working }
+  expect scan.next_start() == (1, :restart, :fresh_guess) and scan.waiting().step == :full
+  _ = scan.oscillate()
+  expect scan.next_move() == (:smaller_steps, :half)
+}
+
+test "failed points are rescued one after another, once a later one succeeds" {
+  var scan = scan_of(4)
+  for _ in 0..2 {
+    expect [scan.stall().verdict, scan.stall().verdict] == [:working, :gave_up]
+  }
+
+  expect scan.next_start() == (2, :begin, :fresh_guess) and scan.status(0) == :pending
+  scan.settle()
+  expect scan.next_start() == (1, :restart, saved(2, 17))
+  scan.settle()
+  expect scan.next_start() == (0, :restart, saved(1, 18))
+  scan.settle()
+  expect scan.next_start() == (3, :begin, saved(2, 17))
+}
+
+test "a hopeless point gets each start once, and the scan goes on past it" {
+  var scan = scan_of(3), starts = List<orders.Start>()
+  while scan.order() is some(order) {
+    if order.point == 1 and order.action.loads_start() { starts.push(order.start) }
+    _ = scan.tell(0.0, if order.point == 1 { 0.5 } else { 0.0 })
+  }
+
+  expect starts == [saved(0, 1), :fresh_guess, saved(2, 18)]
+  expect scan.status(1) == :failed(:no_remedy_left) and scan.status(2) is :accepted(_)
+}
+
+test "a rescue is paid for from what's left of the point's budget" {
+  var scan = scan_of(2, Settings { ..usual, point_budget: 9 })
+  _ = [scan.stall(), scan.stall()]
+  scan.settle()
+  expect scan.waiting().point == 0 and scan.tell(0.0, 0.5).verdict == :gave_up
+  expect scan.outcome(0) == Outcome { status: :failed(:point_budget_spent), rounds: 9 }
+}

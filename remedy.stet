@@ -11,24 +11,27 @@ pub fn target_error(step: Step, tolerance: F64) -> F64 {
   if step is :full { tolerance } else { tolerance * step.fraction() / 4.0 }
 }
 
-// Returns the point's next round, or none if nothing is left to try.
-pub fn follow_up(last: Order, trend: Trend, account: Account) -> Request? {
+// Returns the point's next round, or none if nothing is left to try. `other_start` is the best
+// start that the point hasn't had.
+pub fn follow_up(last: Order, trend: Trend, account: Account, other_start: Start?) -> Request? {
   same = Request { point: last.point, action: :carry_on, start: last.start, step: last.step }
-  step = untried_step(account, last.start)
+  smaller = untried_step(account, last.start)
   match trend {
-    :settled => Request { ..same, action: :aids_off, step: :full }
-    :progressing => same
-    :oscillating => Request { ..same, action: :smaller_steps, step: try step }
-    // Some swings leave both the energy and the error level, so a stall gets one try at half steps.
-    // Smaller ones would only slow a true stall further.
-    :stalled => if step == :half {
-      Request { ..same, action: :smaller_steps, step: :half }
-    } else {
-      none
+    :settled => return Request { ..same, action: :aids_off, step: :full }
+    :progressing => return same
+    :oscillating => if smaller is some(step) {
+      return Request { ..same, action: :smaller_steps, step }
+    }
+    // A stall is best cured by a neighbor's answer. Failing that, it gets one try at half steps,
+    // since some swings leave both the energy and the error level.
+    :stalled => if smaller == :half and other_start is not some(:neighbor(_)) {
+      return Request { ..same, action: :smaller_steps, step: :half }
     }
     // There's nothing sound to go on from, so the start is loaded again.
-    :broken => Request { ..same, action: :restart, step: try step }
+    :broken => if smaller is some(step) { return Request { ..same, action: :restart, step } }
   }
+
+  Request { point: last.point, action: :restart, start: try other_start, step: :full }
 }
 
 // Returns the largest step that hasn't been tried from this start.
