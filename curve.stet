@@ -3,11 +3,11 @@
 // An accepted answer, and the round that produced it.
 pub data Answer { energy: F64, error: F64, round: Int }
 
-pub type Curve { positions: List<F64>, pub readonly answers: List<Answer?> }
+pub type Curve { positions: List<F64>, jump_size: F64, pub readonly answers: List<Answer?> }
   where positions.size == answers.size
 
-pub fn Curve.new(positions: [F64]) -> Curve {
-  Curve { positions, answers: List<Answer?>.filled(positions.size, none) }
+pub fn Curve.new(positions: [F64], jump_size: F64) -> Curve {
+  Curve { positions, jump_size, answers: List<Answer?>.filled(positions.size, none) }
 }
 
 // Returns the first position that isn't finite, or that doesn't go on in the same direction.
@@ -26,4 +26,43 @@ pub fn Curve.keep(edit self, point: Size, answer: Answer) {
   require point < @answers.size
 
   @answers[point] = answer
+}
+
+// The part of the curve between two neighboring points that both have answers.
+data Segment { middle: F64, width: F64, slope: F64 }
+
+fn Curve.segment(self, left: Int) -> Segment? {
+  if not 0 <= left < @answers.size - 1 { return none }
+  rise = (try @answers[left + 1]).energy - (try @answers[left]).energy
+  run = @positions[left + 1] - @positions[left]
+  Segment { middle: @positions[left] + run / 2.0, width: run.abs(), slope: rise / run }
+}
+
+// Returns true if the curve jumps between the points `left` and `left + 1`. A steep wall or a sharp
+// corner isn't a jump, so what counts is the rise or fall that the slopes nearby can't account for.
+pub fn Curve.jumps_after(self, left: Int) -> Bool {
+  claim if result {
+    0 <= left < @answers.size - 1 and @answers[left] is not none and @answers[left + 1] is not none
+  }
+
+  segment = @segment(left) else return false
+  (low, high) = match (@segment(left - 1), @segment(left + 1)) {
+    (some(before), some(after)) => (min(before.slope, after.slope), max(before.slope, after.slope))
+    (some(before), none) => slopes_at_end(segment, before, @segment(left - 2))
+    (none, some(after)) => slopes_at_end(segment, after, @segment(left + 2))
+    (none, none) => (0.0, 0.0)
+  }
+
+  // It's written this way so that arithmetic that overflows to NaN counts as a jump.
+  leeway = @jump_size / segment.width
+  not (segment.slope - high <= leeway and low - segment.slope <= leeway)
+}
+
+// Returns the range of slopes that would be smooth at the end of a stretch. The curve may go on
+// bending as it did, by up to twice as much, since a molecule's repulsive wall keeps steepening.
+fn slopes_at_end(end: Segment, near: Segment, beyond: Segment?) -> (F64, F64) {
+  far = beyond else return (near.slope, near.slope)
+  bend = (near.slope - far.slope) / (near.middle - far.middle)
+  furthest = near.slope + 2.0 * bend * (end.middle - near.middle)
+  (min(far.slope, furthest), max(far.slope, furthest))
 }

@@ -11,6 +11,8 @@ import ./trend { Goal, Reading, Trend, Watch }
 pub data Settings {
   // A point is accepted when its error is at most this.
   tolerance: F64,
+  // The curve jumps where a change in energy is off by more than this from what its slopes suggest.
+  jump_size: F64,
   // The most rounds that one point may have, over all of its attempts.
   point_budget: Int,
   // The most rounds that the whole scan may have.
@@ -22,6 +24,7 @@ pub data Settings {
 // Why a scan can't begin.
 pub type BadSetup =
   | tolerance       // It has to be finite and above 0.
+  | jump_size       // It has to be finite and above 0.
   | budget          // Neither may be negative.
   | patience        // It has to be at least 4.
   | position(Size)  // The positions have to be finite, and all rising or all falling.
@@ -61,13 +64,14 @@ pub type Scan { tolerance: F64, curve: Curve, ledger: Ledger, watch: Watch }
 
 // Begins a scan with one point for each position, such as a bond's length or an angle.
 export fn Scan.new(positions: [F64], settings: Settings) -> Scan fails BadSetup {
-  Settings { tolerance, point_budget, scan_budget, patience } = settings
+  Settings { tolerance, jump_size, point_budget, scan_budget, patience } = settings
   if not (tolerance.is_finite() and tolerance > 0.0) { fail :tolerance }
+  if not (jump_size.is_finite() and jump_size > 0.0) { fail :jump_size }
   if point_budget < 0 or scan_budget < 0 { fail :budget }
   if patience < trend.min_patience { fail :patience }
   if find_misplaced(positions) is some(index) { fail :position(index) }
 
-  curve = Curve.new(positions)
+  curve = Curve.new(positions, jump_size)
   var ledger = Ledger.new(positions.size, point_budget, scan_budget)
   if schedule.find_work(curve, ledger, 0) is some(request) { ledger.grant(request) }
   Scan { tolerance, curve, ledger, watch: Watch.new(patience) }
@@ -137,6 +141,9 @@ export fn Scan.outcome(self, point: Int) -> Outcome? {
 
   Outcome { status: :failed(reason), rounds }
 }
+
+// Returns true if the accepted energies jump between this point and the next.
+export fn Scan.jumps_after(self, point: Int) -> Bool { @curve.jumps_after(point) }
 
 // Returns the number of rounds that have been granted, including one that's waiting for its report.
 export fn Scan.rounds_granted(self) -> Int { @ledger.granted }

@@ -1,4 +1,10 @@
-const usual = Settings { tolerance: 1e-8, point_budget: 200, scan_budget: 10_000, patience: 4 }
+const usual = Settings {
+  tolerance: 1e-8,
+  jump_size: 0.01,
+  point_budget: 200,
+  scan_budget: 10_000,
+  patience: 4,
+}
 
 fn scan_of(point_count: Int, settings: Settings = usual) -> Scan {
   Scan.new(List.filled_by(point_count, i => F64(i)), settings)
@@ -69,6 +75,7 @@ test "a report that's early, repeated or negative is refused, and costs nothing"
 test "bad settings are refused" {
   bad = each(0.0, -1.0, F64.nan(), F64.infinity())
   expect scan_of(1, Settings { ..usual, tolerance: bad }) fails BadSetup.tolerance
+  expect scan_of(1, Settings { ..usual, jump_size: bad }) fails BadSetup.jump_size
   expect scan_of(1, Settings { ..usual, point_budget: -1 }) fails BadSetup.budget
   expect scan_of(1, Settings { ..usual, scan_budget: -1 }) fails BadSetup.budget
   expect scan_of(1, Settings { ..usual, patience: 3 }) fails BadSetup.patience

@@ -14,7 +14,7 @@
   } while (0)
 
 static const nurse_Settings usual = {
-    .tolerance = 1e-8, .point_budget = 200, .scan_budget = 10000, .patience = 8};
+    .tolerance = 1e-8, .jump_size = 0.01, .point_budget = 200, .scan_budget = 10000, .patience = 8};
 
 static nurse_Scan new_scan(const double *positions, size_t count, const nurse_Settings *settings) {
   nurse_ScanOrBadSetup made = nurse_Scan_new((nurse_F64Slice){positions, count}, settings);

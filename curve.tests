@@ -1,0 +1,63 @@
+// Returns the points after which the curve jumps. A NaN stands for a point with no answer.
+fn jumps(positions: [F64], energy: fn(F64) -> F64) -> List<Int> {
+  var curve = Curve.new(positions, jump_size: 0.01)
+  for point, position in positions {
+    if energy(position).is_nan() { continue }
+    curve.keep(point, Answer { energy: energy(position), error: 0.0, round: point + 1 })
+  }
+
+  List.filled_by(positions.size, point => point).filter(point => curve.jumps_after(point))
+}
+
+fn counting(count: Int) -> List<F64> { List.filled_by(count, i => F64(i)) }
+
+// A Morse curve for the hydrogen molecule, in hartrees and angstroms.
+fn morse(length: F64) -> F64 {
+  0.174 * (1.0 - (-1.94 * (length - 0.74)).exp()).powi(2) - 1.174
+}
+
+test "a bond's steep wall isn't a jump, in either direction" {
+  lengths = List.filled_by(30, i => 0.2 + 0.1 * F64(i))
+  expect jumps(each(lengths, lengths.reversed()), morse) == []
+}
+
+test "uneven spacing isn't a jump" {
+  bend = each(0.0, 1.0)
+  expect jumps([0.0, 0.1, 5.0, 5.2, 5.3, 9.0], x => 3.0 * x + bend * x * x) == []
+}
+
+test "a corner where two states cross isn't a jump" {
+  expect jumps(counting(10), x => -(x - 4.3).abs()) == []
+}
+
+test "a step is found wherever it is, up or down, and nowhere else" {
+  left = each(0..7)
+  step = each(0.011, -0.011, 5.0)
+  expect jumps(counting(8), x => 2.0 * x + if x > F64(left) { step } else { 0.0 }) == [left]
+}
+
+test "a step under the jump size is let go" {
+  expect jumps(counting(8), x => 2.0 * x + if x > 3.0 { 0.009 } else { 0.0 }) == []
+}
+
+test "one stray point is a jump on each side" {
+  expect jumps(counting(9), x => if x == 4.0 { 1.0 } else { 0.0 }) == [3, 4]
+}
+
+test "no jump is measured across a point that has no answer" {
+  energies = [0.0, 0.0, 0.0, F64.nan(), 7.0, 7.0, 7.0]
+  expect jumps(counting(7), x => energies[x.to_int() else panic("not whole")]) == []
+}
+
+test "two points on their own are compared with a level line" {
+  expect jumps(counting(2), x => 0.02 * x) == [0]
+  expect jumps(counting(2), x => 0.005 * x) == []
+}
+
+test "energies too far apart to subtract are a jump" {
+  expect jumps(counting(4), x => if x < 2.0 { -1e308 } else { 1e308 }) == [1]
+}
+
+test "there's no jump off the ends" {
+  expect not Curve.new([1.0], 0.01).jumps_after(each(Int.min_value(), -1, 0, Int.max_value()))
+}
