@@ -3,10 +3,12 @@
 // An accepted answer, and the round that produced it.
 pub data Answer { energy: F64, error: F64, round: Int }
 
-pub type Curve { positions: List<F64>, jump_size: F64, pub readonly answers: List<Answer?> }
+pub type JumpSize = F64 where it > 0.0
+
+pub type Curve { positions: List<F64>, jump_size: JumpSize, pub readonly answers: List<Answer?> }
   where positions.size == answers.size
 
-pub fn Curve.new(positions: [F64], jump_size: F64) -> Curve {
+pub fn Curve.new(positions: [F64], jump_size: JumpSize) -> Curve {
   Curve { positions, jump_size, answers: List<Answer?>.filled(positions.size, none) }
 }
 
@@ -22,10 +24,18 @@ pub fn find_misplaced(positions: [F64]) -> Size? {
   none
 }
 
-pub fn Curve.keep(edit self, point: Size, answer: Answer) {
+// Keeps the answer if it's the point's first, or clearly lower than the one it has, and returns
+// whether it did. Without the margin, two neighbors could trade rounding errors until their budgets
+// ran out.
+pub fn Curve.offer(edit self, point: Size, answer: Answer) -> Bool {
   require point < @answers.size
 
+  if @answers[point] is some(kept) and not kept.energy - answer.energy > @jump_size / 100.0 {
+    return false
+  }
+
   @answers[point] = answer
+  true
 }
 
 // The part of the curve between two neighboring points that both have answers.

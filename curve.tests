@@ -3,7 +3,7 @@ fn jumps(positions: [F64], energy: fn(F64) -> F64) -> List<Int> {
   var curve = Curve.new(positions, jump_size: 0.01)
   for point, position in positions {
     if energy(position).is_nan() { continue }
-    curve.keep(point, Answer { energy: energy(position), error: 0.0, round: point + 1 })
+    _ = curve.offer(point, Answer { energy: energy(position), error: 0.0, round: point + 1 })
   }
 
   List.filled_by(positions.size, point => point).filter(point => curve.jumps_after(point))

@@ -5,7 +5,7 @@ import ./curve { Answer, Curve, find_misplaced }
 import ./ledger { Ledger }
 import ./orders { Order }
 import ./remedy
-import ./schedule
+import ./schedule { Phase }
 import ./trend { Goal, Reading, Trend, Watch }
 
 pub data Settings {
@@ -36,9 +36,10 @@ pub type BadReport =
 
 // What a round means for its point.
 pub type Verdict =
-  | working   // The next order is for the same point.
-  | accepted  // Save this round's answer as the point's own.
-  | gave_up   // The point has no answer, unless a neighbor's later success brings it back.
+  | working    // The next order is for the same point.
+  | accepted   // Save this round's answer as the point's own, in place of any earlier one.
+  | no_better  // A second approach found nothing lower, so the saved answer stands.
+  | gave_up    // The point has no answer, unless a neighbor's later success brings it back.
 
 pub data Reply { trend: Trend, verdict: Verdict }
 
@@ -51,7 +52,13 @@ pub type Status = pending | accepted(Answer) | failed(Reason)
 pub data Outcome { status: Status, rounds: Int }
 
 // A scan in progress. It belongs to one thread at a time.
-pub type Scan { tolerance: F64, curve: Curve, ledger: Ledger, watch: Watch }
+pub type Scan {
+  tolerance: F64,
+  curve: Curve,
+  ledger: Ledger,
+  watch: Watch,
+  phase: Phase = :filling,
+}
   claim @curve.answers.size == @ledger.accounts.size
   claim @tolerance.is_finite()
   // **Real starts.** An order only names the answer that's now saved for a shape next door.
@@ -73,7 +80,7 @@ export fn Scan.new(positions: [F64], settings: Settings) -> Scan fails BadSetup 
 
   curve = Curve.new(positions, jump_size)
   var ledger = Ledger.new(positions.size, point_budget, scan_budget)
-  if schedule.find_work(curve, ledger, 0) is some(request) { ledger.grant(request) }
+  if schedule.find_work(curve, ledger, :filling, 0) is some(request) { ledger.grant(request) }
   Scan { tolerance, curve, ledger, watch: Watch.new(patience) }
 }
 
@@ -84,15 +91,34 @@ export fn Scan.order(self) -> Order? { @ledger.current }
 // Takes in the result of the order with that round number. If the calculation broke down, report
 // NaN.
 export fn Scan.report(edit self, round: Int, energy: F64, error: F64) -> Reply fails BadReport {
-  // **Acceptance.** A round is accepted exactly when it had no aid and met the tolerance.
-  spec passes = old @order() is some(last)
-    and last.step is :full
-    and energy.is_finite()
-    and error <= old @tolerance
-  claim if succeeds { (result.verdict is :accepted) == passes }
+  spec last = old @order()
+  spec answers = old @curve.answers
+
+  // **Acceptance.** A round is only accepted if it had no aid and met the tolerance. Such a round
+  // is always accepted at a point that has no answer yet.
+  spec passes =
+    last is some(order) and order.step is :full and energy.is_finite() and error <= old @tolerance
+  claim if succeeds and result.verdict is :accepted { passes }
+  claim if succeeds and passes and last is some(order) and answers[order.point] is none {
+    result.verdict is :accepted
+  }
+
+  // **Answers.** The accepted round becomes its point's answer, and no other answer changes.
+  claim @curve.answers.size == answers.size
+  claim every point, answer in @curve.answers {
+    if succeeds and result.verdict is :accepted and last is some(order) and order.point == point {
+      identical(answer, some(Answer { energy, error, round }))
+    } else {
+      identical(answer, answers[point])
+    }
+  }
+
+  claim if succeeds and result.verdict is :accepted and last is some(order) {
+    if answers[order.point] is some(earlier) { energy < earlier.energy }
+  }
 
   // A report is refused only for these reasons, and then it changes nothing.
-  claim succeeds == (old @order() is some(last) and last.round == round and not error < 0.0)
+  claim succeeds == (last is some(order) and order.round == round and not error < 0.0)
   claim if fails { identical(self, old self) }
 
   order = @ledger.current else fail :wrong_round
@@ -108,9 +134,9 @@ export fn Scan.report(edit self, round: Int, energy: F64, error: F64) -> Reply f
   if is_stuck and error <= @tolerance { trend = :settled }
 
   if trend is :settled and order.step is :full {
-    @curve.keep(order.point, Answer { energy, error, round })
+    is_kept = @curve.offer(order.point, Answer { energy, error, round })
     @move_on(order.point)
-    return Reply { trend, verdict: :accepted }
+    return Reply { trend, verdict: if is_kept { :accepted } else { :no_better } }
   }
 
   account = @ledger.accounts[order.point]
@@ -122,7 +148,7 @@ export fn Scan.report(edit self, round: Int, energy: F64, error: F64) -> Reply f
   }
 
   @move_on(order.point)
-  Reply { trend, verdict: :gave_up }
+  Reply { trend, verdict: if @curve.answers[order.point] is none { :gave_up } else { :no_better } }
 }
 
 // Returns where a point stands, or none if there's no such point.
@@ -152,10 +178,12 @@ export fn Scan.rounds_granted(self) -> Int { @ledger.granted }
 fn Scan.move_on(edit self, from: Size) {
   require from < @ledger.accounts.size
 
-  @watch.reset()
-  if schedule.find_work(@curve, @ledger, from) is some(request) {
-    @ledger.grant(request)
-  } else {
-    @ledger.close()
+  var work = schedule.find_work(@curve, @ledger, @phase, from)
+  if work is none and @phase is :filling {
+    @phase = :reviewing
+    work = schedule.find_work(@curve, @ledger, @phase, 0)
   }
+
+  @watch.reset()
+  if work is some(request) { @ledger.grant(request) } else { @ledger.close() }
 }

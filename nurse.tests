@@ -217,3 +217,68 @@ test "a rescue is paid for from what's left of the point's budget" {
   expect scan.waiting().point == 0 and scan.tell(0.0, 0.5).verdict == :gave_up
   expect scan.outcome(0) == Outcome { status: :failed(:point_budget_spent), rounds: 9 }
 }
+
+// Returns a scan whose points have just been accepted, in one round each.
+fn finished_curve(energies: [F64], settings: Settings = usual) -> Scan {
+  var scan = scan_of(energies.size, settings)
+  for point, energy in energies {
+    expect scan.waiting().point == point and scan.waiting().action == :begin
+    scan.settle(energy)
+  }
+
+  scan
+}
+
+const cliff = [0.0, 0.0, 0.0, 0.0, -1.0, -1.0, -1.0]
+
+test "a smooth curve gets no second approach" {
+  expect finished_curve([9.0, 4.0, 1.0, 0.0, 1.0, 4.0]).order() is none
+}
+
+test "a lower answer is followed back from a jump for as long as it's lower" {
+  var scan = finished_curve(cliff)
+  expect scan.jumps_after(3) and scan.next_start() == (3, :second_approach, saved(4, 5))
+  for point in reverse 0..4 {
+    expect scan.waiting().point == point and scan.waiting().action == :second_approach
+    scan.settle(-1.0)
+  }
+
+  expect scan.order() is none
+  for point in 0..7 { expect not scan.jumps_after(point) }
+}
+
+test "a jump that survives a second approach is reported, and the first answer stands" {
+  var scan = finished_curve(cliff)
+  expect scan.tell(each(0.5, 0.0, -0.00009), 0.0) == Reply { trend: :settled, verdict: :no_better }
+  expect scan.order() is none and scan.jumps_after(3)
+  expect scan.status(3) == :accepted(Answer { energy: 0.0, error: 0.0, round: 4 })
+}
+
+test "a second approach gets remedies too, and loses nothing if it fails" {
+  var scan = finished_curve(cliff)
+  for _ in 0..4 { expect scan.oscillate().verdict == :working }
+  expect scan.oscillate().verdict == :no_better
+  expect scan.order() is none and scan.status(3) is :accepted(_)
+}
+
+test "a neighbor's new answer is a new start" {
+  var scan = scan_of(4)
+  scan.settle()
+  scan.settle()
+  while scan.waiting().start != :fresh_guess { _ = scan.tell(F64.nan(), 0.0) }
+  scan.settle(1.0)
+  scan.settle(1.0)
+  expect scan.next_start() == (1, :second_approach, saved(2, 8))
+
+  // Point 2 has already failed from point 1's old answer, but this is a new one.
+  scan.settle(-0.001)
+  expect scan.next_start() == (2, :second_approach, saved(1, 10))
+}
+
+test "a jump gets no second approach without rounds to pay for it" {
+  scan = finished_curve(
+    cliff,
+    each(Settings { ..usual, point_budget: 1 }, Settings { ..usual, scan_budget: 7 }),
+  )
+  expect scan.order() is none and scan.jumps_after(3)
+}

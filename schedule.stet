@@ -2,17 +2,23 @@
 
 import ./curve { Curve }
 import ./ledger { Account, Ledger, Request }
-import ./orders { SavedAnswer, Start }
+import ./orders { Action, SavedAnswer, Start }
 
-// Returns a start that the point needs and hasn't had. A neighbor's answer is likelier to work than
-// a fresh guess, so it comes first.
+// Returns a start that the point needs and hasn't had. Without an answer it needs any, and a
+// neighbor's is likelier to work than a fresh guess. With one, it only needs those across a jump.
 pub fn next_start(curve: Curve, account: Account, point: Size) -> Start? {
   require point < curve.answers.size
 
-  if curve.answers[point] is not none { return none }
-  if untried_neighbor(curve, account, point - 1) is some(start) { return start }
-  if untried_neighbor(curve, account, point + 1) is some(start) { return start }
-  if account.has_tried(:fresh_guess, :full) { none } else { :fresh_guess }
+  has_answer = curve.answers[point] is not none
+  if untried_neighbor(curve, account, point - 1) is some(start) {
+    if not has_answer or curve.jumps_after(point - 1) { return start }
+  }
+
+  if untried_neighbor(curve, account, point + 1) is some(start) {
+    if not has_answer or curve.jumps_after(point) { return start }
+  }
+
+  if has_answer or account.has_tried(:fresh_guess, :full) { none } else { :fresh_guess }
 }
 
 fn untried_neighbor(curve: Curve, account: Account, neighbor: Int) -> Start? {
@@ -22,28 +28,41 @@ fn untried_neighbor(curve: Curve, account: Account, neighbor: Int) -> Start? {
   if account.has_tried(start, :full) { none } else { start }
 }
 
+// A scan first fills in the curve, so that second approaches can't use up the rounds that the later
+// points need. Then it reviews the curve, which may also give a failed point a new start.
+pub type Phase = filling | reviewing
+
 // Returns the first round of the next piece of work. The search begins one point before `near`,
 // which a new answer at `near` may have given a fresh chance, and goes once around the chain.
-pub fn find_work(curve: Curve, ledger: Ledger, near: Size) -> Request? {
+pub fn find_work(curve: Curve, ledger: Ledger, phase: Phase, near: Size) -> Request? {
   require curve.answers.size == ledger.accounts.size, near <= ledger.accounts.size
 
   first = max(near - 1, 0)
   for point in first..ledger.accounts.size {
-    if work_at(curve, ledger, point) is some(request) { return request }
+    if work_at(curve, ledger, phase, point) is some(request) { return request }
   }
 
   for point in 0..first {
-    if work_at(curve, ledger, point) is some(request) { return request }
+    if work_at(curve, ledger, phase, point) is some(request) { return request }
   }
 
   none
 }
 
-fn work_at(curve: Curve, ledger: Ledger, point: Size) -> Request? {
+fn work_at(curve: Curve, ledger: Ledger, phase: Phase, point: Size) -> Request? {
   require curve.answers.size == ledger.accounts.size, point < ledger.accounts.size
 
-  if ledger.rounds_left(point) <= 0 { return none }
+  has_answer = curve.answers[point] is not none
+  if ledger.rounds_left(point) <= 0 or (has_answer and phase is :filling) { return none }
+
   account = ledger.accounts[point]
-  start = try next_start(curve, account, point)
-  Request { point, action: if account.rounds == 0 { :begin } else { :restart }, start, step: :full }
+  action: Action = if has_answer {
+    :second_approach
+  } else if account.rounds == 0 {
+    :begin
+  } else {
+    :restart
+  }
+
+  Request { point, action, start: try next_start(curve, account, point), step: :full }
 }
