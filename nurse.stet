@@ -1,6 +1,9 @@
 // Watches a chain of molecular calculations, and says what to do in each round. The C program asks
 // for an order, runs that one round, reports its energy and error, and asks again.
 
+// A panic would abort the C program, and lose the calculations that it has done.
+must not panic
+
 import ./curve { Answer, Curve, find_misplaced }
 import ./ledger { Ledger }
 import ./orders { Order }
@@ -68,9 +71,30 @@ pub type Scan {
       and @curve.answers[saved.point] is some(answer)
       and answer.round == saved.round
   }
+  // **Stubbornness.** The scan doesn't end while a point has both rounds left and a start to try.
+  claim if @ledger.current is none {
+    @ledger.granted == @ledger.scan_budget or every point, account in @ledger.accounts {
+      account.rounds == @ledger.point_budget or schedule.has_had_every_start(@curve, account, point)
+    }
+  }
+  // The tolerance and the budgets stay what the caller gave.
+  claim every method {
+    identical(@tolerance, old @tolerance)
+      and @ledger.point_budget == old @ledger.point_budget
+      and @ledger.scan_budget == old @ledger.scan_budget
+  }
 
 // Begins a scan with one point for each position, such as a bond's length or an angle.
 export fn Scan.new(positions: [F64], settings: Settings) -> Scan fails BadSetup {
+  claim if succeeds {
+    result.tolerance == settings.tolerance
+      and result.ledger.point_budget == settings.point_budget
+      and result.ledger.scan_budget == settings.scan_budget
+      and result.curve.answers.size == positions.size
+      and result.curve.answers.all(answer => answer is none)
+      and result.ledger.history == if result.order() is some(first) { [first] } else { [] }
+  }
+
   Settings { tolerance, jump_size, point_budget, scan_budget, patience } = settings
   if not (tolerance.is_finite() and tolerance > 0.0) { fail :tolerance }
   if not (jump_size.is_finite() and jump_size > 0.0) { fail :jump_size }
@@ -117,6 +141,11 @@ export fn Scan.report(edit self, round: Int, energy: F64, error: F64) -> Reply f
     if answers[order.point] is some(earlier) { energy < earlier.energy }
   }
 
+  // The ledger's history is exactly the orders that the caller has been given.
+  claim if succeeds {
+    @ledger.history == old @ledger.history + if @order() is some(next) { [next] } else { [] }
+  }
+
   // A report is refused only for these reasons, and then it changes nothing.
   claim succeeds == (last is some(order) and order.round == round and not error < 0.0)
   claim if fails { identical(self, old self) }
@@ -153,6 +182,15 @@ export fn Scan.report(edit self, round: Int, energy: F64, error: F64) -> Reply f
 
 // Returns where a point stands, or none if there's no such point.
 export fn Scan.outcome(self, point: Int) -> Outcome? {
+  claim (result is not none) == (0 <= point < @curve.answers.size)
+  claim if result is some(outcome) {
+    if outcome.status is :accepted(answer) {
+      identical(@curve.answers[point], some(answer))
+    } else {
+      @curve.answers[point] is none
+    }
+  }
+
   rounds = (try @ledger.accounts.get(point)).rounds
   if @curve.answers[point] is some(answer) { return Outcome { status: :accepted(answer), rounds } }
   if @ledger.current is not none { return Outcome { status: :pending, rounds } }

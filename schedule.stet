@@ -4,6 +4,25 @@ import ./curve { Curve }
 import ./ledger { Account, Ledger, Request }
 import ./orders { Action, SavedAnswer, Start }
 
+// A point without an answer has been started from a fresh guess and from each neighbor's answer.
+// One with an answer has been started from across each jump beside it.
+pub spec fn has_had_every_start(curve: Curve, account: Account, point: Int) -> Bool {
+  if curve.answers[point] is none {
+    account.has_tried(:fresh_guess, :full)
+      and has_had_answer_of(curve, account, point - 1)
+      and has_had_answer_of(curve, account, point + 1)
+  } else {
+    (if curve.jumps_after(point - 1) { has_had_answer_of(curve, account, point - 1) })
+      and (if curve.jumps_after(point) { has_had_answer_of(curve, account, point + 1) })
+  }
+}
+
+spec fn has_had_answer_of(curve: Curve, account: Account, neighbor: Int) -> Bool {
+  if 0 <= neighbor < curve.answers.size and curve.answers[neighbor] is some(answer) {
+    account.has_tried(:neighbor(SavedAnswer { point: neighbor, round: answer.round }), :full)
+  }
+}
+
 // Returns a start that the point needs and hasn't had. Without an answer it needs any, and a
 // neighbor's is likelier to work than a fresh guess. With one, it only needs those across a jump.
 pub fn next_start(curve: Curve, account: Account, point: Size) -> Start? {
