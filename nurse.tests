@@ -101,6 +101,12 @@ fn Scan.stall(edit self, error: F64 = 0.5) -> Reply {
   @tell(0.0, error)
 }
 
+// Stalls at every step size, which takes 20 rounds.
+fn Scan.stall_for_good(edit self) {
+  for _ in 0..4 { expect @stall().verdict == :working }
+  expect @stall().verdict == :gave_up
+}
+
 fn Scan.next_move(self) -> (orders.Action, orders.Step) { (@waiting().action, @waiting().step) }
 
 test "oscillation gets ever smaller steps, each of them once" {
@@ -152,10 +158,13 @@ test "the last round goes to the check, and without one the point isn't accepted
   }
 }
 
-test "a stall gets one try at half steps" {
+test "a stall with no neighbor to turn to gets every smaller step" {
   var scan = scan_of(1)
-  expect scan.stall() == Reply { trend: :stalled, verdict: :working }
-  expect scan.next_move() == (:smaller_steps, :half)
+  for step in orders.Step.all[1..] {
+    expect scan.stall() == Reply { trend: :stalled, verdict: :working }
+    expect scan.next_move() == (:smaller_steps, step)
+  }
+
   expect scan.stall() == Reply { trend: :stalled, verdict: :gave_up }
 }
 
@@ -186,17 +195,15 @@ test "a point begins from its neighbor's answer, and falls back on a fresh guess
 
 test "failed points are rescued one after another, once a later one succeeds" {
   var scan = scan_of(4)
-  for _ in 0..2 {
-    expect [scan.stall().verdict, scan.stall().verdict] == [:working, :gave_up]
-  }
+  for _ in 0..2 { scan.stall_for_good() }
 
   expect scan.next_start() == (2, :begin, :fresh_guess) and scan.status(0) == :pending
   scan.settle()
-  expect scan.next_start() == (1, :restart, saved(2, 17))
+  expect scan.next_start() == (1, :restart, saved(2, 41))
   scan.settle()
-  expect scan.next_start() == (0, :restart, saved(1, 18))
+  expect scan.next_start() == (0, :restart, saved(1, 42))
   scan.settle()
-  expect scan.next_start() == (3, :begin, saved(2, 17))
+  expect scan.next_start() == (3, :begin, saved(2, 41))
 }
 
 test "a hopeless point gets each start once, and the scan goes on past it" {
@@ -206,16 +213,16 @@ test "a hopeless point gets each start once, and the scan goes on past it" {
     _ = scan.tell(0.0, if order.point == 1 { 0.5 } else { 0.0 })
   }
 
-  expect starts == [saved(0, 1), :fresh_guess, saved(2, 18)]
+  expect starts == [saved(0, 1), :fresh_guess, saved(2, 42)]
   expect scan.status(1) == :failed(:no_remedy_left) and scan.status(2) is :accepted(_)
 }
 
 test "a rescue is paid for from what's left of the point's budget" {
-  var scan = scan_of(2, Settings { ..usual, point_budget: 9 })
-  _ = [scan.stall(), scan.stall()]
+  var scan = scan_of(2, Settings { ..usual, point_budget: 21 })
+  scan.stall_for_good()
   scan.settle()
   expect scan.waiting().point == 0 and scan.tell(0.0, 0.5).verdict == :gave_up
-  expect scan.outcome(0) == Outcome { status: :failed(:point_budget_spent), rounds: 9 }
+  expect scan.outcome(0) == Outcome { status: :failed(:point_budget_spent), rounds: 21 }
 }
 
 // Returns a scan whose points have just been accepted, in one round each.

@@ -22,10 +22,10 @@ pub fn follow_up(last: Order, trend: Trend, account: Account, other_start: Start
     :oscillating => if smaller is some(step) {
       return Request { ..same, action: :smaller_steps, step }
     }
-    // A stall is best cured by a neighbor's answer. Failing that, it gets one try at half steps,
-    // since some swings leave both the energy and the error level.
-    :stalled => if smaller == :half and other_start is not some(:neighbor(_)) {
-      return Request { ..same, action: :smaller_steps, step: :half }
+    // A stall is best cured by a neighbor's answer. Failing that, it gets smaller steps too, since
+    // a swing between two mirror images leaves both the energy and the error level.
+    :stalled => if smaller is some(step) and other_start is not some(:neighbor(_)) {
+      return Request { ..same, action: :smaller_steps, step }
     }
     // There's nothing sound to go on from, so the start is loaded again.
     :broken => if smaller is some(step) { return Request { ..same, action: :restart, step } }
