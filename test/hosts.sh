@@ -1,5 +1,5 @@
 #!/bin/sh
-# Builds the library for C, and runs the C tests. It runs in the package's folder.
+# Builds the library for C, and runs the C tests and the demo. It runs in the package's folder.
 set -eu
 
 stet build --lib c nurse.stet -o dist/c
@@ -12,3 +12,7 @@ compile() {
 
 compile tests hosts/c/tests.c
 dist/tests
+
+# The demo fails unless its curve is complete and smooth.
+compile demo hosts/c/demo.c
+dist/demo
