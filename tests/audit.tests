@@ -1,0 +1,133 @@
+// Runs whole scans on generated readings, and checks the rules from the caller's side. It keeps its
+// own books, and uses nothing but what C can call.
+
+import random
+import ../curve { Answer }
+import ../nurse { Scan, Settings }
+import ../orders { Order, SavedAnswer, Start, Step }
+
+const tolerance = 1e-6
+
+type PointCount = Int where 0 <= it <= 7
+type PointBudget = Int where 0 <= it <= 80
+type ScanBudget = Int where 0 <= it <= 400
+
+// How a made-up calculation behaves until its next remedy.
+type Mood = converge | hover | swing | stick | explode
+
+fn reading(mood: Mood, level: F64, age: Int) -> (F64, F64) {
+  match mood {
+    :converge => (level, (0.001).powi(age))
+    :hover => (level, tolerance * if age % 3 == 2 { 1.0 } else { 1.01 })
+    :swing => (level + F64(age % 2), 0.5)
+    :stick => (level, 0.5)
+    :explode => if age % 2 == 0 { (F64.nan(), 0.0) } else { (level, F64.infinity()) }
+  }
+}
+
+type Books {
+  rounds: List<Int>,
+  saved: List<Answer?>,
+  remedies: List<(Int, Start, Step)> = [],
+  last: Order? = none,
+}
+
+fn Books.start_from(self, neighbor: Int) -> Start? {
+  if not 0 <= neighbor < @saved.size { return none }
+  :neighbor(SavedAnswer { point: neighbor, round: (try @saved[neighbor]).round })
+}
+
+fn Books.check_order(edit self, order: Order, settings: Settings) {
+  @rounds[order.point] += 1
+  expect @rounds[order.point] <= settings.point_budget
+  expect order.round == @rounds.sum() and order.round <= settings.scan_budget
+
+  expect order.start == :fresh_guess
+    or order.start == @start_from(order.point - 1)
+    or order.start == @start_from(order.point + 1)
+
+  if not order.action.loads_start() {
+    expect @last is some(last) and (last.point, last.start) == (order.point, order.start)
+  }
+
+  if order.action is :carry_on {
+    expect @last?.step == order.step
+  } else if order.action is :aids_off {
+    expect order.step == :full and @last?.step != Step.full
+  } else {
+    expect not @remedies.has((order.point, order.start, order.step))
+    @remedies.push((order.point, order.start, order.step))
+  }
+
+  if order.action is :smaller_steps {
+    expect @last is some(last) and order.step.fraction() < last.step.fraction()
+  }
+
+  // No second approach comes before every point has had its turn.
+  if order.action is :second_approach { expect @rounds.all(count => count > 0) }
+  @last = order
+}
+
+fn Books.check_ending(self, scan: Scan, settings: Settings) {
+  for point, answer in @saved {
+    outcome = scan.outcome(point) else panic("no such point")
+    expect outcome.rounds == @rounds[point]
+    expect if answer is some(kept) {
+      outcome.status == :accepted(kept)
+    } else {
+      outcome.status is :failed(_)
+    }
+
+    if @rounds[point] == settings.point_budget or @rounds.sum() == settings.scan_budget { continue }
+
+    expect answer is not none or outcome.status == :failed(:no_remedy_left)
+    for neighbor in [point - 1, point + 1] {
+      start = @start_from(neighbor) else continue
+      if answer is none or scan.jumps_after(min(point, neighbor)) {
+        expect @remedies.has((point, start, :full))
+      }
+    }
+  }
+}
+
+fn audit(count: PointCount, point_budget: PointBudget, scan_budget: ScanBudget, seed: u64) {
+  settings = Settings { tolerance, jump_size: 0.1, point_budget, scan_budget, patience: 4 }
+  var scan = Scan.new(List.filled_by(count, i => F64(i)), settings)
+  var books = Books { rounds: List.filled(count, 0), saved: List<Answer?>.filled(count, none) }
+  var rng = random.new(seed), mood = Mood.converge, level = 0.0, age = 0
+
+  while scan.order() is some(order) {
+    books.check_order(order, settings)
+    if order.action is not :carry_on {
+      (mood, level, age) = (Mood.all[rng.below(Mood.all.size)], F64(rng.below(4)), rng.below(2))
+    }
+
+    (energy, error) = reading(mood, level, age)
+    age += 1
+    verdict = scan.report(order.round, energy, error).verdict
+
+    passes = order.step == :full and error <= tolerance and energy.is_finite()
+    earlier = books.saved[order.point]
+    expect (verdict == :accepted) == (passes and energy < (earlier?.energy else F64.infinity()))
+    if verdict == :accepted {
+      books.saved[order.point] = Answer { energy, error, round: order.round }
+    }
+
+    if verdict == :working { expect scan.order()?.point == order.point }
+    if verdict is :gave_up | :no_better { expect (verdict == :gave_up) == (earlier is none) }
+  }
+
+  expect scan.rounds_granted() == books.rounds.sum()
+  books.check_ending(scan, settings)
+}
+
+test "the rules hold under any budgets" (
+  count: PointCount,
+  point_budget: PointBudget,
+  scan_budget: ScanBudget,
+  seed: u64,
+) {
+  audit(count, point_budget, scan_budget, seed)
+}
+
+test "the rules hold through long scans" (seed: u64) { audit(7, 80, 400, seed) }
