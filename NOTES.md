@@ -9,6 +9,6 @@
 1. A point is accepted only after it meets the original tolerance with temporary aids switched off.
 2. At one point, the same remedy is never tried twice from the same starting answer.
 3. The rounds granted never exceed the budget for a point, or the budget for the whole scan.
-4. A restart only asks for an answer that I have: the one that's now saved for the shape next door.
+4. A restart only asks for an answer that I have: the one that's now saved for the nearest successful shape on that side.
 5. An accepted answer is never lost, and is only replaced by one of lower energy.
 6. While there are rounds to pay for it, no failed point is left with a neighbor's answer untried, and no jump is left without an approach from the other side.

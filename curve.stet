@@ -38,28 +38,41 @@ pub fn Curve.offer(edit self, point: Size, answer: Answer) -> Bool {
   true
 }
 
-// The part of the curve between two neighboring points that both have answers.
-data Segment { middle: F64, width: F64, slope: F64 }
+// A point's neighbors are the nearest points on each side that have answers. Calculations tend to
+// fail just where the curve jumps, so a failed point mustn't cut the curve in two.
+pub type Side = left | right
 
-fn Curve.segment(self, left: Int) -> Segment? {
-  if not 0 <= left < @answers.size - 1 { return none }
-  rise = (try @answers[left + 1]).energy - (try @answers[left]).energy
-  run = @positions[left + 1] - @positions[left]
-  Segment { middle: @positions[left] + run / 2.0, width: run.abs(), slope: rise / run }
+pub fn Curve.neighbor(self, point: Size, side: Side) -> Size? {
+  require point < @answers.size
+
+  match side {
+    :left => @answers[..point].find_last_where(answer => answer is not none)
+    :right => point + 1 + (try @answers[point + 1..].find_where(answer => answer is not none))
+  }
 }
 
-// Returns true if the curve jumps between the points `left` and `left + 1`. A steep wall or a sharp
-// corner isn't a jump, so what counts is the rise or fall that the slopes nearby can't account for.
-pub fn Curve.jumps_after(self, left: Int) -> Bool {
-  claim if result {
-    0 <= left < @answers.size - 1 and @answers[left] is not none and @answers[left + 1] is not none
-  }
+// The part of the curve from a point with an answer to its neighbor, which is at `end`.
+data Segment { end: Size, middle: F64, width: F64, slope: F64 }
 
-  segment = @segment(left) else return false
-  (low, high) = match (@segment(left - 1), @segment(left + 1)) {
+fn Curve.segment(self, point: Size, side: Side) -> Segment? {
+  require point < @answers.size
+
+  energy = (try @answers[point]).energy
+  end = try @neighbor(point, side)
+  rise = (try @answers[end]).energy - energy
+  run = @positions[end] - @positions[point]
+  Segment { end, middle: @positions[point] + run / 2.0, width: run.abs(), slope: rise / run }
+}
+
+// Returns true if the curve jumps between a point and its right neighbor. A steep wall or a sharp
+// corner isn't a jump, so what counts is the rise or fall that the slopes nearby can't account for.
+pub fn Curve.jumps_after(self, point: Int) -> Bool {
+  if not 0 <= point < @answers.size { return false }
+  segment = @segment(point, :right) else return false
+  (low, high) = match (@segment(point, :left), @segment(segment.end, :right)) {
     (some(before), some(after)) => (min(before.slope, after.slope), max(before.slope, after.slope))
-    (some(before), none) => slopes_at_end(segment, before, @segment(left - 2))
-    (none, some(after)) => slopes_at_end(segment, after, @segment(left + 2))
+    (some(before), none) => slopes_at_end(segment, before, @segment(before.end, :left))
+    (none, some(after)) => slopes_at_end(segment, after, @segment(after.end, :right))
     (none, none) => (0.0, 0.0)
   }
 
@@ -68,11 +81,11 @@ pub fn Curve.jumps_after(self, left: Int) -> Bool {
   not (segment.slope - high <= leeway and low - segment.slope <= leeway)
 }
 
-// Returns the range of slopes that would be smooth at the end of a stretch. The curve may go on
+// Returns the range of slopes that would be smooth at an end of the curve. It may go on
 // bending as it did, by up to twice as much, since a molecule's repulsive wall keeps steepening.
-fn slopes_at_end(end: Segment, near: Segment, beyond: Segment?) -> (F64, F64) {
+fn slopes_at_end(last: Segment, near: Segment, beyond: Segment?) -> (F64, F64) {
   far = beyond else return (near.slope, near.slope)
   bend = (near.slope - far.slope) / (near.middle - far.middle)
-  furthest = near.slope + 2.0 * bend * (end.middle - near.middle)
+  furthest = near.slope + 2.0 * bend * (last.middle - near.middle)
   (min(far.slope, furthest), max(far.slope, furthest))
 }

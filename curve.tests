@@ -44,9 +44,10 @@ test "one stray point is a jump on each side" {
   expect jumps(counting(9), x => if x == 4.0 { 1.0 } else { 0.0 }) == [3, 4]
 }
 
-test "no jump is measured across a point that has no answer" {
-  energies = [0.0, 0.0, 0.0, F64.nan(), 7.0, 7.0, 7.0]
-  expect jumps(counting(7), x => energies[x.to_int() else panic("not whole")]) == []
+test "a point that has no answer neither hides a jump nor makes one" {
+  expect jumps(counting(7), x => if x == 3.0 { F64.nan() } else if x < 3.0 { 0.0 } else { 7.0 })
+    == [2]
+  expect jumps(counting(7), x => if x == 2.0 or x == 3.0 { F64.nan() } else { x * x }) == []
 }
 
 test "two points on their own are compared with a level line" {

@@ -64,12 +64,16 @@ pub type Scan {
 }
   claim @curve.answers.size == @ledger.accounts.size
   claim @tolerance.is_finite()
-  // **Real starts.** An order only names the answer that's now saved for a shape next door.
+  // **Real starts.** An order only names the answer that's now saved for another point, with
+  // no accepted point in between.
   claim if @ledger.current is some(order) and order.start is :neighbor(saved) {
-    (saved.point - order.point).abs() == 1
+    saved.point != order.point
       and saved.point < @curve.answers.size
       and @curve.answers[saved.point] is some(answer)
       and answer.round == saved.round
+      and every between in min(saved.point, order.point) + 1..max(saved.point, order.point) {
+        @curve.answers[between] is none
+      }
   }
   // **Stubbornness.** The scan doesn't end while a point has both rounds left and a start to try.
   claim if @ledger.current is none {
@@ -206,7 +210,8 @@ export fn Scan.outcome(self, point: Int) -> Outcome? {
   Outcome { status: :failed(reason), rounds }
 }
 
-// Returns true if the accepted energies jump between this point and the next.
+// Returns true if the accepted energies jump between this point and the next one that has an
+// answer.
 export fn Scan.jumps_after(self, point: Int) -> Bool { @curve.jumps_after(point) }
 
 // Returns the number of rounds that have been granted, including one that's waiting for its report.

@@ -289,3 +289,14 @@ test "a jump gets no second approach without rounds to pay for it" {
   )
   expect scan.order() is none and scan.jumps_after(3)
 }
+
+test "a point begins from the nearest answer, and a jump is approached across a failed point" {
+  var scan = scan_of(5, Settings { ..usual, point_budget: 2 })
+  scan.settle()
+  scan.settle()
+  for _ in 0..2 { _ = scan.tell(0.0, 0.5) }
+  expect scan.next_start() == (3, :begin, saved(1, 2))
+  scan.settle(-1.0)
+  scan.settle(-1.0)
+  expect scan.jumps_after(1) and scan.next_start() == (1, :second_approach, saved(3, 5))
+}

@@ -1,50 +1,56 @@
 // Chooses which point to work on next, and which answer to start it from.
 
-import ./curve { Curve }
+import ./curve { Curve, Side }
 import ./ledger { Account, Ledger, Request }
 import ./orders { Action, SavedAnswer, Start }
 
 // A point without an answer has been started from a fresh guess and from each neighbor's answer.
 // One with an answer has been started from across each jump beside it.
-pub spec fn has_had_every_start(curve: Curve, account: Account, point: Int) -> Bool {
-  if curve.answers[point] is none {
-    account.has_tried(:fresh_guess, :full)
-      and has_had_answer_of(curve, account, point - 1)
-      and has_had_answer_of(curve, account, point + 1)
-  } else {
-    (if curve.jumps_after(point - 1) { has_had_answer_of(curve, account, point - 1) })
-      and (if curve.jumps_after(point) { has_had_answer_of(curve, account, point + 1) })
+pub spec fn has_had_every_start(curve: Curve, account: Account, point: Size) -> Bool {
+  (if curve.answers[point] is none { account.has_tried(:fresh_guess, :full) })
+    and has_had_answer_from(curve, account, point, :left)
+    and has_had_answer_from(curve, account, point, :right)
+}
+
+spec fn has_had_answer_from(curve: Curve, account: Account, point: Size, side: Side) -> Bool {
+  if curve.neighbor(point, side) is some(neighbor) and curve.answers[neighbor] is some(answer) {
+    if curve.answers[point] is none or curve.jumps_after(min(point, neighbor)) {
+      account.has_tried(:neighbor(SavedAnswer { point: neighbor, round: answer.round }), :full)
+    }
   }
 }
 
-spec fn has_had_answer_of(curve: Curve, account: Account, neighbor: Int) -> Bool {
-  if 0 <= neighbor < curve.answers.size and curve.answers[neighbor] is some(answer) {
-    account.has_tried(:neighbor(SavedAnswer { point: neighbor, round: answer.round }), :full)
-  }
-}
-
-// Returns a start that the point needs and hasn't had. Without an answer it needs any, and a
-// neighbor's is likelier to work than a fresh guess. With one, it only needs those across a jump.
+// Returns a start that the point needs and hasn't had. A neighbor's answer is likelier to work than
+// a fresh guess, so it comes first.
 pub fn next_start(curve: Curve, account: Account, point: Size) -> Start? {
   require point < curve.answers.size
 
-  has_answer = curve.answers[point] is not none
-  if untried_neighbor(curve, account, point - 1) is some(start) {
-    if not has_answer or curve.jumps_after(point - 1) { return start }
+  if start_from(curve, point, :left) is some(start) and not account.has_tried(start, :full) {
+    return start
   }
 
-  if untried_neighbor(curve, account, point + 1) is some(start) {
-    if not has_answer or curve.jumps_after(point) { return start }
+  if start_from(curve, point, :right) is some(start) and not account.has_tried(start, :full) {
+    return start
   }
 
-  if has_answer or account.has_tried(:fresh_guess, :full) { none } else { :fresh_guess }
+  if curve.answers[point] is none and not account.has_tried(:fresh_guess, :full) {
+    :fresh_guess
+  } else {
+    none
+  }
 }
 
-fn untried_neighbor(curve: Curve, account: Account, neighbor: Int) -> Start? {
-  if not 0 <= neighbor < curve.answers.size { return none }
-  answer = try curve.answers[neighbor]
-  start = Start.neighbor(SavedAnswer { point: neighbor, round: answer.round })
-  if account.has_tried(start, :full) { none } else { start }
+// Returns the neighbor's answer if the point has a use for it: if it has no answer of its own, or
+// the curve jumps between them.
+fn start_from(curve: Curve, point: Size, side: Side) -> Start? {
+  require point < curve.answers.size
+
+  neighbor = try curve.neighbor(point, side)
+  if curve.answers[point] is not none and not curve.jumps_after(min(point, neighbor)) {
+    return none
+  }
+
+  :neighbor(SavedAnswer { point: neighbor, round: (try curve.answers[neighbor]).round })
 }
 
 // A scan first fills in the curve, so that second approaches can't use up the rounds that the later

@@ -32,9 +32,18 @@ type Books {
   last: Order? = none,
 }
 
-fn Books.start_from(self, neighbor: Int) -> Start? {
-  if not 0 <= neighbor < @saved.size { return none }
-  :neighbor(SavedAnswer { point: neighbor, round: (try @saved[neighbor]).round })
+// Returns the nearest saved answer on each side of a point.
+fn Books.neighbors(self, point: Int) -> List<SavedAnswer> {
+  var found = List<SavedAnswer>()
+  for direction in [-1, 1] {
+    var at = point + direction
+    while 0 <= at < @saved.size and @saved[at] is none { at += direction }
+    if 0 <= at < @saved.size and @saved[at] is some(answer) {
+      found.push(SavedAnswer { point: at, round: answer.round })
+    }
+  }
+
+  found
 }
 
 fn Books.check_order(edit self, order: Order, settings: Settings) {
@@ -42,9 +51,7 @@ fn Books.check_order(edit self, order: Order, settings: Settings) {
   expect @rounds[order.point] <= settings.point_budget
   expect order.round == @rounds.sum() and order.round <= settings.scan_budget
 
-  expect order.start == :fresh_guess
-    or order.start == @start_from(order.point - 1)
-    or order.start == @start_from(order.point + 1)
+  if order.start is :neighbor(saved) { expect @neighbors(order.point).has(saved) }
 
   if not order.action.loads_start() {
     expect @last is some(last) and (last.point, last.start) == (order.point, order.start)
@@ -81,10 +88,9 @@ fn Books.check_ending(self, scan: Scan, settings: Settings) {
     if @rounds[point] == settings.point_budget or @rounds.sum() == settings.scan_budget { continue }
 
     expect answer is not none or outcome.status == :failed(:no_remedy_left)
-    for neighbor in [point - 1, point + 1] {
-      start = @start_from(neighbor) else continue
-      if answer is none or scan.jumps_after(min(point, neighbor)) {
-        expect @remedies.has((point, start, :full))
+    for neighbor in @neighbors(point) {
+      if answer is none or scan.jumps_after(min(point, neighbor.point)) {
+        expect @remedies.has((point, :neighbor(neighbor), :full))
       }
     }
   }
