@@ -9,7 +9,9 @@ pub type Budget = Int where it >= 0
 pub data Request { point: Size, action: Action, start: Start, step: Step }
 
 pub data Attempt { start: Start, step: Step }
-pub data Account { rounds: Int, attempts: List<Attempt> }
+
+// What a point has had. `solved_from` has the starts that have led to an answer, kept or not.
+pub data Account { rounds: Int, attempts: List<Attempt>, solved_from: List<Start> = [] }
 
 pub type Ledger {
   pub readonly point_budget: Budget,
@@ -36,6 +38,15 @@ pub type Ledger {
   claim every order in @history {
     if order.action.is_remedy() { @accounts[order.point].has_tried(order.start, order.step) }
   }
+  claim every point, account in @accounts {
+    every attempt in account.attempts {
+      @history.any(
+        order => order.point == point
+          and order.start == attempt.start
+          and order.step == attempt.step
+      )
+    }
+  }
   // Nor can a remedy pass under another name.
   claim every i, order in @history {
     order.action.loads_start() or (i > 0 and goes_on_from(order, @history[i - 1]))
@@ -58,6 +69,11 @@ spec fn goes_on_from(order: Order, last: Order) -> Bool {
 
 pub fn Account.has_tried(self, start: Start, step: Step) -> Bool {
   @attempts.has(Attempt { start, step })
+}
+
+// A start that has led to an answer would only lead there again with smaller steps.
+pub fn Account.is_done_with(self, start: Start, step: Step) -> Bool {
+  @has_tried(start, step) or @solved_from.has(start)
 }
 
 pub fn Ledger.new(point_count: Size, point_budget: Budget, scan_budget: Budget) -> Ledger {
@@ -101,6 +117,12 @@ pub fn Ledger.grant(edit self, request: Request) {
   if action.is_remedy() { @accounts[point].attempts.push(Attempt { start, step }) }
   @current = order
   @history = proof_only(@history + [order])
+}
+
+pub fn Ledger.note_solved(edit self, point: Size, start: Start) {
+  require point < @accounts.size
+
+  @accounts[point].solved_from.push(start)
 }
 
 // Leaves no order waiting.

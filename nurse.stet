@@ -75,10 +75,10 @@ pub type Scan {
         @curve.answers[between] is none
       }
   }
-  // **Stubbornness.** The scan doesn't end while a point has both rounds left and a start to try.
+  // **Stubbornness.** The scan doesn't end while a point has both rounds left and a remedy to try.
   claim if @ledger.current is none {
     @ledger.granted == @ledger.scan_budget or every point, account in @ledger.accounts {
-      account.rounds == @ledger.point_budget or schedule.has_had_every_start(@curve, account, point)
+      account.rounds == @ledger.point_budget or schedule.has_had_everything(@curve, account, point)
     }
   }
   // The tolerance and the budgets stay what the caller gave.
@@ -96,6 +96,7 @@ export fn Scan.new(positions: [F64], settings: Settings) -> Scan fails BadSetup 
       and result.ledger.scan_budget == settings.scan_budget
       and result.curve.answers.size == positions.size
       and result.curve.answers.all(answer => answer is none)
+      and result.ledger.accounts.all(account => account.solved_from.is_empty())
       and result.ledger.history == if result.order() is some(first) { [first] } else { [] }
   }
 
@@ -145,6 +146,16 @@ export fn Scan.report(edit self, round: Int, energy: F64, error: F64) -> Reply f
     if answers[order.point] is some(earlier) { energy < earlier.energy }
   }
 
+  // A start only counts as solved by a round that passes.
+  claim every point, account in @ledger.accounts {
+    solved = (old @ledger.accounts)[point].solved_from
+    if succeeds and passes and last is some(order) and order.point == point {
+      account.solved_from == solved + [order.start]
+    } else {
+      account.solved_from == solved
+    }
+  }
+
   // The ledger's history is exactly the orders that the caller has been given.
   claim if succeeds {
     @ledger.history == old @ledger.history + if @order() is some(next) { [next] } else { [] }
@@ -167,14 +178,14 @@ export fn Scan.report(edit self, round: Int, energy: F64, error: F64) -> Reply f
   if is_stuck and error <= @tolerance { trend = :settled }
 
   if trend is :settled and order.step is :full {
+    @ledger.note_solved(order.point, order.start)
     is_kept = @curve.offer(order.point, Answer { energy, error, round })
     @move_on(order.point)
     return Reply { trend, verdict: if is_kept { :accepted } else { :no_better } }
   }
 
   account = @ledger.accounts[order.point]
-  other_start = schedule.next_start(@curve, account, order.point)
-  if rounds_left > 0 and remedy.follow_up(order, trend, account, other_start) is some(next) {
+  if rounds_left > 0 and remedy.follow_up(order, trend, account, @curve) is some(next) {
     if next.action is not :carry_on { @watch.reset() }
     @ledger.grant(next)
     return Reply { trend, verdict: :working }

@@ -158,7 +158,7 @@ test "the last round goes to the check, and without one the point isn't accepted
   }
 }
 
-test "a stall with no neighbor to turn to gets every smaller step" {
+test "a stall with no other start to turn to gets every smaller step" {
   var scan = scan_of(1)
   for step in orders.Step.all[1..] {
     expect scan.stall() == Reply { trend: :stalled, verdict: :working }
@@ -206,14 +206,19 @@ test "failed points are rescued one after another, once a later one succeeds" {
   expect scan.next_start() == (3, :begin, saved(2, 41))
 }
 
-test "a hopeless point gets each start once, and the scan goes on past it" {
-  var scan = scan_of(3), starts = List<orders.Start>()
+test "a hopeless point gets each start with each step, and the scan goes on past it" {
+  var scan = scan_of(3), attempts = List<(orders.Start, orders.Step)>()
   while scan.order() is some(order) {
-    if order.point == 1 and order.action.loads_start() { starts.push(order.start) }
+    if order.point == 1 and order.action.is_remedy() { attempts.push((order.start, order.step)) }
     _ = scan.tell(0.0, if order.point == 1 { 0.5 } else { 0.0 })
   }
 
-  expect starts == [saved(0, 1), :fresh_guess, saved(2, 42)]
+  // A stall turns to another start first, and only comes back for smaller steps afterward.
+  var expected: List<(orders.Start, orders.Step)> = [(saved(0, 1), :full)]
+  for step in orders.Step.all { expected.push((:fresh_guess, step)) }
+  for step in orders.Step.all[1..] { expected.push((saved(0, 1), step)) }
+  for step in orders.Step.all { expected.push((saved(2, 42), step)) }
+  expect attempts == expected
   expect scan.status(1) == :failed(:no_remedy_left) and scan.status(2) is :accepted(_)
 }
 
@@ -299,4 +304,14 @@ test "a point begins from the nearest answer, and a jump is approached across a 
   scan.settle(-1.0)
   scan.settle(-1.0)
   expect scan.jumps_after(1) and scan.next_start() == (1, :second_approach, saved(3, 5))
+}
+
+test "a start that was left for a fresh guess gets its smaller steps if the curve then jumps" {
+  var scan = scan_of(2)
+  scan.settle()
+  _ = scan.stall()
+  scan.settle(1.0)
+  expect scan.next_start() == (0, :second_approach, saved(1, 6))
+  expect scan.tell(0.0, 0.0).verdict == :no_better
+  expect scan.next_start() == (1, :second_approach, saved(0, 1)) and scan.waiting().step == :half
 }

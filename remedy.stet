@@ -1,7 +1,9 @@
 // Chooses what to do after a round that didn't produce an answer.
 
+import ./curve { Curve }
 import ./ledger { Account, Request }
 import ./orders { Order, Start, Step }
+import ./schedule
 import ./trend { Trend }
 
 // Returns the error to reach with this step before the aid is switched off. If steps of fraction f
@@ -11,27 +13,24 @@ pub fn target_error(step: Step, tolerance: F64) -> F64 {
   if step is :full { tolerance } else { tolerance * step.fraction() / 4.0 }
 }
 
-// Returns the point's next round, or none if nothing is left to try. `other_start` is the best
-// start that the point hasn't had.
-pub fn follow_up(last: Order, trend: Trend, account: Account, other_start: Start?) -> Request? {
-  same = Request { point: last.point, action: :carry_on, start: last.start, step: last.step }
-  smaller = untried_step(account, last.start)
-  match trend {
-    :settled => return Request { ..same, action: :aids_off, step: :full }
-    :progressing => return same
-    :oscillating => if smaller is some(step) {
-      return Request { ..same, action: :smaller_steps, step }
-    }
-    // A stall is best cured by a neighbor's answer. Failing that, it gets smaller steps too, since
-    // a swing between two mirror images leaves both the energy and the error level.
-    :stalled => if smaller is some(step) and other_start is not some(:neighbor(_)) {
-      return Request { ..same, action: :smaller_steps, step }
-    }
-    // There's nothing sound to go on from, so the start is loaded again.
-    :broken => if smaller is some(step) { return Request { ..same, action: :restart, step } }
-  }
+// Returns the point's next round, or none if nothing is left to try.
+pub fn follow_up(last: Order, trend: Trend, account: Account, curve: Curve) -> Request? {
+  require last.point < curve.answers.size
 
-  Request { point: last.point, action: :restart, start: try other_start, step: :full }
+  same = Request { point: last.point, action: :carry_on, start: last.start, step: last.step }
+  if trend is :progressing { return same }
+  if trend is :settled { return Request { ..same, action: :aids_off, step: :full } }
+
+  other = try schedule.next_attempt(curve, account, last.point)
+  restart = Request { ..same, action: :restart, start: other.start, step: other.step }
+
+  // Smaller steps only slow down a calculation that's creeping, so a new start comes first. They're
+  // still the next resort, since a swing between two mirror images looks just like a stall.
+  if trend is :stalled and last.step is :full and other.step is :full { return restart }
+
+  // After a breakdown there's nothing sound to go on from, so the same start is loaded again.
+  step = untried_step(account, last.start) else return restart
+  Request { ..same, action: if trend is :broken { :restart } else { :smaller_steps }, step }
 }
 
 // Returns the largest step that hasn't been tried from this start.

@@ -1,18 +1,29 @@
+import ./curve { Answer }
 import ./ledger { Attempt }
 import ./orders { Action, SavedAnswer }
 
 const left = Start.neighbor(SavedAnswer { point: 0, round: 1 })
 const right = Start.neighbor(SavedAnswer { point: 2, round: 9 })
 
-// Returns what follows a plain first attempt from the left.
-fn after(trend: Trend, other_start: Start?) -> (Action, Start, Step)? {
-  last = Order { round: 20, point: 1, action: :carry_on, start: left, step: :full }
-  account = Account { rounds: 8, attempts: [Attempt { start: left, step: :full }] }
-  follow_up(last, trend, account, other_start).map(next => (next.action, next.start, next.step))
+// Returns what follows a failure at point 1, which has had these steps from the left.
+fn after(trend: Trend, steps: [Step], has_right: Bool) -> (Action, Start, Step)? {
+  var curve = Curve.new([0.0, 1.0, 2.0], jump_size: 0.01)
+  _ = curve.offer(0, Answer { energy: 0.0, error: 0.0, round: 1 })
+  if has_right {
+    _ = curve.offer(2, Answer { energy: 0.0, error: 0.0, round: 9 })
+  }
+
+  last = Order { round: 20, point: 1, action: :carry_on, start: left, step: steps[steps.size - 1] }
+  account = Account { rounds: 8, attempts: steps.map(step => Attempt { start: left, step }) }
+  follow_up(last, trend, account, curve).map(next => (next.action, next.start, next.step))
 }
 
-test "oscillation gets smaller steps first, and a stall gets another neighbor first" {
-  expect after(:oscillating, right) == (:smaller_steps, left, :half)
-  expect after(:stalled, right) == (:restart, right, :full)
-  expect after(:stalled, Start.fresh_guess) == (:smaller_steps, left, :half)
+test "oscillation gets smaller steps first, and a stall gets another start first" {
+  expect after(:oscillating, [:full], has_right: true) == (:smaller_steps, left, :half)
+  expect after(:stalled, [:full], has_right: true) == (:restart, right, :full)
+  expect after(:stalled, [:full], has_right: false) == (:restart, :fresh_guess, :full)
+}
+
+test "a stall that follows smaller steps gets smaller ones still" {
+  expect after(:stalled, [:full, :half], has_right: true) == (:smaller_steps, left, :quarter)
 }

@@ -1,39 +1,64 @@
 // Chooses which point to work on next, and which answer to start it from.
 
 import ./curve { Curve, Side }
-import ./ledger { Account, Ledger, Request }
-import ./orders { Action, SavedAnswer, Start }
+import ./ledger { Account, Attempt, Ledger, Request }
+import ./orders { Action, SavedAnswer, Start, Step }
 
-// A point without an answer has been started from a fresh guess and from each neighbor's answer.
-// One with an answer has been started from across each jump beside it.
-pub spec fn has_had_every_start(curve: Curve, account: Account, point: Size) -> Bool {
-  (if curve.answers[point] is none { account.has_tried(:fresh_guess, :full) })
-    and has_had_answer_from(curve, account, point, :left)
-    and has_had_answer_from(curve, account, point, :right)
+// A point without an answer has had this step from a fresh guess and from each neighbor's answer.
+// One with an answer has had it from across each jump beside it, unless a larger step solved it.
+pub spec fn has_had_every_start(curve: Curve, account: Account, point: Size, step: Step) -> Bool {
+  (if curve.answers[point] is none { account.is_done_with(:fresh_guess, step) })
+    and has_had_answer_from(curve, account, point, :left, step)
+    and has_had_answer_from(curve, account, point, :right, step)
 }
 
-spec fn has_had_answer_from(curve: Curve, account: Account, point: Size, side: Side) -> Bool {
+spec fn has_had_answer_from(
+  curve: Curve,
+  account: Account,
+  point: Size,
+  side: Side,
+  step: Step,
+) -> Bool {
   if curve.neighbor(point, side) is some(neighbor) and curve.answers[neighbor] is some(answer) {
     if curve.answers[point] is none or curve.jumps_after(min(point, neighbor)) {
-      account.has_tried(:neighbor(SavedAnswer { point: neighbor, round: answer.round }), :full)
+      account.is_done_with(:neighbor(SavedAnswer { point: neighbor, round: answer.round }), step)
     }
   }
 }
 
-// Returns a start that the point needs and hasn't had. A neighbor's answer is likelier to work than
-// a fresh guess, so it comes first.
-pub fn next_start(curve: Curve, account: Account, point: Size) -> Start? {
+pub spec fn has_had_everything(curve: Curve, account: Account, point: Size) -> Bool {
+  opaque
+  every step: Step { has_had_every_start(curve, account, point, step) }
+}
+
+// Returns an attempt that the point needs and hasn't had, with the largest step that's left.
+pub fn next_attempt(curve: Curve, account: Account, point: Size) -> Attempt? {
   require point < curve.answers.size
 
-  if start_from(curve, point, :left) is some(start) and not account.has_tried(start, :full) {
+  claim if result is none { has_had_everything(curve, account, point) }
+
+  for step in Step.all {
+    if next_start(curve, account, point, step) is some(start) { return Attempt { start, step } }
+  }
+
+  none
+}
+
+// A neighbor's answer is likelier to work than a fresh guess, so it comes first.
+fn next_start(curve: Curve, account: Account, point: Size, step: Step) -> Start? {
+  require point < curve.answers.size
+
+  claim if result is none { has_had_every_start(curve, account, point, step) }
+
+  if start_from(curve, point, :left) is some(start) and not account.is_done_with(start, step) {
     return start
   }
 
-  if start_from(curve, point, :right) is some(start) and not account.has_tried(start, :full) {
+  if start_from(curve, point, :right) is some(start) and not account.is_done_with(start, step) {
     return start
   }
 
-  if curve.answers[point] is none and not account.has_tried(:fresh_guess, :full) {
+  if curve.answers[point] is none and not account.is_done_with(:fresh_guess, step) {
     :fresh_guess
   } else {
     none
@@ -57,17 +82,32 @@ fn start_from(curve: Curve, point: Size, side: Side) -> Start? {
 // points need. Then it reviews the curve, which may also give a failed point a new start.
 pub type Phase = filling | reviewing
 
+// The point has no rounds left, or nothing left to try in this phase.
+pub spec fn is_finished(curve: Curve, ledger: Ledger, phase: Phase, point: Size) -> Bool {
+  ledger.rounds_left(point) <= 0
+    or (phase is :filling and curve.answers[point] is not none)
+    or has_had_everything(curve, ledger.accounts[point], point)
+}
+
 // Returns the first round of the next piece of work. The search begins one point before `near`,
 // which a new answer at `near` may have given a fresh chance, and goes once around the chain.
 pub fn find_work(curve: Curve, ledger: Ledger, phase: Phase, near: Size) -> Request? {
   require curve.answers.size == ledger.accounts.size, near <= ledger.accounts.size
 
+  claim if result is none {
+    every point in 0..ledger.accounts.size { is_finished(curve, ledger, phase, point) }
+  }
+
   first = max(near - 1, 0)
   for point in first..ledger.accounts.size {
+    invariant every done in first..point { is_finished(curve, ledger, phase, done) }
+
     if work_at(curve, ledger, phase, point) is some(request) { return request }
   }
 
   for point in 0..first {
+    invariant every done in 0..point { is_finished(curve, ledger, phase, done) }
+
     if work_at(curve, ledger, phase, point) is some(request) { return request }
   }
 
@@ -76,6 +116,8 @@ pub fn find_work(curve: Curve, ledger: Ledger, phase: Phase, near: Size) -> Requ
 
 fn work_at(curve: Curve, ledger: Ledger, phase: Phase, point: Size) -> Request? {
   require curve.answers.size == ledger.accounts.size, point < ledger.accounts.size
+
+  claim if result is none { is_finished(curve, ledger, phase, point) }
 
   has_answer = curve.answers[point] is not none
   if ledger.rounds_left(point) <= 0 or (has_answer and phase is :filling) { return none }
@@ -89,5 +131,6 @@ fn work_at(curve: Curve, ledger: Ledger, phase: Phase, point: Size) -> Request? 
     :restart
   }
 
-  Request { point, action, start: try next_start(curve, account, point), step: :full }
+  Attempt { start, step } = try next_attempt(curve, account, point)
+  Request { point, action, start, step }
 }

@@ -29,6 +29,7 @@ type Books {
   rounds: List<Int>,
   saved: List<Answer?>,
   remedies: List<(Int, Start, Step)> = [],
+  solved: List<(Int, Start)> = [],
   last: Order? = none,
 }
 
@@ -52,6 +53,8 @@ fn Books.check_order(edit self, order: Order, settings: Settings) {
   expect order.round == @rounds.sum() and order.round <= settings.scan_budget
 
   if order.start is :neighbor(saved) { expect @neighbors(order.point).has(saved) }
+
+  expect not @solved.has((order.point, order.start))
 
   if not order.action.loads_start() {
     expect @last is some(last) and (last.point, last.start) == (order.point, order.start)
@@ -90,7 +93,9 @@ fn Books.check_ending(self, scan: Scan, settings: Settings) {
     expect answer is not none or outcome.status == :failed(:no_remedy_left)
     for neighbor in @neighbors(point) {
       if answer is none or scan.jumps_after(min(point, neighbor.point)) {
-        expect @remedies.has((point, :neighbor(neighbor), :full))
+        start = Start.neighbor(neighbor)
+        expect @solved.has((point, start))
+          or Step.all.all(step => @remedies.has((point, start, step)))
       }
     }
   }
@@ -113,6 +118,7 @@ fn audit(count: PointCount, point_budget: PointBudget, scan_budget: ScanBudget, 
     verdict = scan.report(order.round, energy, error).verdict
 
     passes = order.step == :full and error <= tolerance and energy.is_finite()
+    if passes { books.solved.push((order.point, order.start)) }
     earlier = books.saved[order.point]
     expect (verdict == :accepted) == (passes and energy < (earlier?.energy else F64.infinity()))
     if verdict == :accepted {
