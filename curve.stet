@@ -5,11 +5,21 @@ pub data Answer { energy: F64, error: F64, round: Int }
 
 pub type JumpSize = F64 where it > 0.0
 
-pub type Curve { positions: List<F64>, jump_size: JumpSize, pub readonly answers: List<Answer?> }
-  where positions.size == answers.size
+pub type Curve {
+  positions: List<F64>,
+  jump_size: JumpSize,
+  pub readonly answers: List<Answer?>,
+  // For each answer that has replaced a higher one, the side that it came from.
+  lowered_from: List<Side?>,
+} where positions.size == answers.size and lowered_from.size == answers.size
 
 pub fn Curve.new(positions: [F64], jump_size: JumpSize) -> Curve {
-  Curve { positions, jump_size, answers: List<Answer?>.filled(positions.size, none) }
+  Curve {
+    positions,
+    jump_size,
+    answers: List<Answer?>.filled(positions.size, none),
+    lowered_from: List<Side?>.filled(positions.size, none),
+  }
 }
 
 // Returns the first position that isn't finite, or that doesn't go on in the same direction.
@@ -26,14 +36,15 @@ pub fn find_misplaced(positions: [F64]) -> Size? {
 
 // Keeps the answer if it's the point's first, or clearly lower than the one it has, and returns
 // whether it did. Without the margin, two neighbors could trade rounding errors until their budgets
-// ran out.
-pub fn Curve.offer(edit self, point: Size, answer: Answer) -> Bool {
+// ran out. `from` is the side that the starting answer came from.
+pub fn Curve.offer(edit self, point: Size, answer: Answer, from: Side? = none) -> Bool {
   require point < @answers.size
 
   if @answers[point] is some(kept) and not kept.energy - answer.energy > @jump_size / 100.0 {
     return false
   }
 
+  if @answers[point] is not none { @lowered_from[point] = from }
   @answers[point] = answer
   true
 }
@@ -49,6 +60,13 @@ pub fn Curve.neighbor(self, point: Size, side: Side) -> Size? {
     :left => @answers[..point].find_last_where(answer => answer is not none)
     :right => point + 1 + (try @answers[point + 1..].find_where(answer => answer is not none))
   }
+}
+
+// Returns true if the point's answer replaced a higher one, in an approach from that side.
+pub fn Curve.was_lowered_from(self, point: Size, side: Side) -> Bool {
+  require point < @answers.size
+
+  @lowered_from[point] == side
 }
 
 // The part of the curve from a point with an answer to its neighbor, which is at `end`.

@@ -4,7 +4,7 @@
 // A panic would abort the C program, and lose the calculations that it has done.
 must not panic
 
-import ./curve { Answer, Curve, find_misplaced }
+import ./curve { Answer, Curve, Side, find_misplaced }
 import ./ledger { Ledger }
 import ./orders { Order }
 import ./remedy
@@ -179,7 +179,7 @@ export fn Scan.report(edit self, round: Int, energy: F64, error: F64) -> Reply f
 
   if trend is :settled and order.step is :full {
     @ledger.note_solved(order.point, order.start)
-    is_kept = @curve.offer(order.point, Answer { energy, error, round })
+    is_kept = @curve.offer(order.point, Answer { energy, error, round }, approach_side(order))
     @move_on(order.point)
     return Reply { trend, verdict: if is_kept { :accepted } else { :no_better } }
   }
@@ -227,6 +227,11 @@ export fn Scan.jumps_after(self, point: Int) -> Bool { @curve.jumps_after(point)
 
 // Returns the number of rounds that have been granted, including one that's waiting for its report.
 export fn Scan.rounds_granted(self) -> Int { @ledger.granted }
+
+fn approach_side(order: Order) -> Side? {
+  :neighbor(saved) = order.start else return none
+  if saved.point < order.point { :left } else { :right }
+}
 
 // Begins the next piece of work, or ends the scan.
 fn Scan.move_on(edit self, from: Size) {

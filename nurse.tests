@@ -284,6 +284,7 @@ test "a neighbor's new answer is a new start" {
 
   // Point 2 has already failed from point 1's old answer, but this is a new one.
   scan.settle(-0.001)
+  expect scan.waiting().point == 0 and scan.tell(0.0, 0.0).verdict == :no_better
   expect scan.next_start() == (2, :second_approach, saved(1, 10))
 }
 
@@ -314,4 +315,12 @@ test "a start that was left for a fresh guess gets its smaller steps if the curv
   expect scan.next_start() == (0, :second_approach, saved(1, 6))
   expect scan.tell(0.0, 0.0).verdict == :no_better
   expect scan.next_start() == (1, :second_approach, saved(0, 1)) and scan.waiting().step == :half
+}
+
+test "a lower answer is passed along even where no jump is left to see" {
+  var scan = finished_curve([0.0, 0.0, 0.0, 0.0, -1.0, -1.5, -2.0])
+  scan.settle(-0.5)
+  expect not scan.jumps_after(2) and scan.next_start() == (2, :second_approach, saved(3, 8))
+  expect scan.tell(0.0, 0.0).verdict == :no_better
+  expect scan.order() is none
 }

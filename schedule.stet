@@ -65,16 +65,17 @@ fn next_start(curve: Curve, account: Account, point: Size, step: Step) -> Start?
   }
 }
 
-// Returns the neighbor's answer if the point has a use for it: if it has no answer of its own, or
-// the curve jumps between them.
+// Returns the neighbor's answer if the point has a use for it. It has if it lacks an answer, or the
+// curve jumps between them. A lower answer is also passed along until it stops being lower, since
+// the last of a jump can hide in the corner where two states cross.
 fn start_from(curve: Curve, point: Size, side: Side) -> Start? {
   require point < curve.answers.size
 
   neighbor = try curve.neighbor(point, side)
-  if curve.answers[point] is not none and not curve.jumps_after(min(point, neighbor)) {
-    return none
-  }
-
+  is_useful = curve.answers[point] is none
+    or curve.jumps_after(min(point, neighbor))
+    or curve.was_lowered_from(neighbor, side)
+  if not is_useful { return none }
   :neighbor(SavedAnswer { point: neighbor, round: (try curve.answers[neighbor]).round })
 }
 
