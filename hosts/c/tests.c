@@ -3,14 +3,15 @@
 #include <stdio.h>
 #include <stdlib.h>
 
+#include "molecule.h"
 #include "nurse.h"
 
-#define EXPECT(condition)                                         \
-  do {                                                            \
-    if (!(condition)) {                                           \
+#define EXPECT(condition)                                            \
+  do {                                                               \
+    if (!(condition)) {                                              \
       printf("%s:%d: failed: %s\n", __FILE__, __LINE__, #condition); \
-      exit(1);                                                    \
-    }                                                             \
+      exit(1);                                                       \
+    }                                                                \
   } while (0)
 
 static const nurse_Settings usual = {
@@ -66,8 +67,76 @@ static void test_mistakes(void) {
   nurse_drop_Scan(&scan);
 }
 
+// Finds the toy molecule's lowest energy by trying charges, with no refinement at all.
+static double lowest_energy(double length) {
+  double lowest = INFINITY;
+  for (int i = -1000; i <= 1000; i++) {
+    lowest = fmin(lowest, energy_of(length, sin(i / 1000.0 * M_PI / 2.0)));
+  }
+  return lowest;
+}
+
+// Scans the toy molecule, and expects every point to end on its lowest energy. Of a long scan, it
+// checks the energies of a sample.
+static void expect_true_curve(int count, double from, double to, int64_t point_budget) {
+  double *lengths = malloc(count * sizeof(double)), *saved = malloc(count * sizeof(double));
+  EXPECT(lengths && saved);
+  for (int i = 0; i < count; i++) lengths[i] = from + (to - from) * i / (count - 1);
+
+  nurse_Settings settings = usual;
+  settings.jump_size = 0.002;
+  settings.point_budget = point_budget;
+  settings.scan_budget = INT64_MAX;
+  nurse_Scan scan = new_scan(lengths, count, &settings);
+  double charge = FRESH_GUESS;
+  for (nurse_OrderOrNone next; (next = nurse_Scan_order(&scan)).is_some;) {
+    nurse_Order order = next.value;
+    if (nurse_Action_loads_start(order.action)) {
+      bool is_fresh = order.start.kind == nurse_Start_fresh_guess;
+      charge = is_fresh ? FRESH_GUESS : saved[order.start.neighbor.point];
+    }
+
+    Round round = refine(lengths[order.point], &charge, nurse_Step_fraction(order.step));
+    nurse_Reply reply = report(&scan, order.round, round.energy, round.error);
+    if (reply.verdict == nurse_Verdict_accepted) saved[order.point] = charge;
+  }
+
+  for (int i = 0; i < count; i++) {
+    nurse_Status status = nurse_Scan_outcome(&scan, i).value.status;
+    EXPECT(status.kind == nurse_Status_accepted && !nurse_Scan_jumps_after(&scan, i));
+    if (i % (count / 1000 + 1) != 0) continue;
+
+    // The search is a little coarse, and a gain of under 1% of the jump size isn't taken. A falling
+    // scan leaves the higher solution by a jump of only 0.0008, which is under the jump size.
+    bool is_under_small_jump = from > to && 2.58 < lengths[i] && lengths[i] < 2.6;
+    double allowed = is_under_small_jump ? 0.0008 : settings.jump_size / 100;
+    double excess = status.accepted.energy - lowest_energy(lengths[i]);
+    EXPECT(-1e-6 < excess && excess <= allowed);
+  }
+
+  nurse_drop_Scan(&scan);
+  free(lengths);
+  free(saved);
+}
+
+// Each grid meets the end of the higher solution at another distance, and the closer it comes, the
+// slower the calculation there.
+static void test_toy_molecule(void) {
+  for (int count = 31; count <= 300; count++) {
+    expect_true_curve(count, 1.0, 4.0, 1000);
+    expect_true_curve(count, 4.0, 1.0, 1000);
+  }
+
+  // With smaller steps ahead of a fresh guess, a point of this grid used to spend all its rounds.
+  expect_true_curve(48, 1.0, 4.0, 200);
+}
+
+static void test_long_scan(void) { expect_true_curve(100000, 1.0, 4.0, 100000); }
+
 int main(void) {
   test_one_point();
   test_mistakes();
+  test_toy_molecule();
+  test_long_scan();
   puts("The C tests passed.");
 }
