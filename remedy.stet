@@ -21,16 +21,23 @@ pub fn follow_up(last: Order, trend: Trend, account: Account, curve: Curve) -> R
   if trend is :progressing { return same }
   if trend is :settled { return Request { ..same, action: :aids_off, step: :full } }
 
-  other = try schedule.next_attempt(curve, account, last.point)
-  restart = Request { ..same, action: :restart, start: other.start, step: other.step }
+  step = untried_step(account, last.start) else return restart(last.point, account, curve)
 
   // Smaller steps only slow down a calculation that's creeping, so a new start comes first. They're
   // still the next resort, since a swing between two mirror images looks just like a stall.
-  if trend is :stalled and last.step is :full and other.step is :full { return restart }
+  if trend is :stalled and last.step is :full {
+    if restart(last.point, account, curve) is some(other) and other.step is :full { return other }
+  }
 
   // After a breakdown there's nothing sound to go on from, so the same start is loaded again.
-  step = untried_step(account, last.start) else return restart
   Request { ..same, action: if trend is :broken { :restart } else { :smaller_steps }, step }
+}
+
+fn restart(point: Size, account: Account, curve: Curve) -> Request? {
+  require point < curve.answers.size
+
+  attempt = try schedule.next_attempt(curve, account, point)
+  Request { point, action: :restart, start: attempt.start, step: attempt.step }
 }
 
 // Returns the largest step that hasn't been tried from this start.
