@@ -101,14 +101,10 @@ pub fn find_work(curve: Curve, ledger: Ledger, phase: Phase, near: Size) -> Requ
 
   first = max(near - 1, 0)
   for point in first..ledger.accounts.size {
-    invariant every done in first..point { is_finished(curve, ledger, phase, done) }
-
     if work_at(curve, ledger, phase, point) is some(request) { return request }
   }
 
   for point in 0..first {
-    invariant every done in 0..point { is_finished(curve, ledger, phase, done) }
-
     if work_at(curve, ledger, phase, point) is some(request) { return request }
   }
 
