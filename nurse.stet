@@ -206,16 +206,17 @@ export fn Scan.outcome(self, point: Int) -> Outcome? {
     }
   }
 
-  rounds = (try @ledger.accounts.get(point)).rounds
+  account = try @ledger.accounts.get(point)
+  rounds = account.rounds
   if @curve.answers[point] is some(answer) { return Outcome { status: :accepted(answer), rounds } }
   if @ledger.current is not none { return Outcome { status: :pending, rounds } }
 
   reason: Reason = if rounds == @ledger.point_budget {
     :point_budget_spent
-  } else if rounds == 0 or @ledger.granted == @ledger.scan_budget {
-    :scan_budget_spent
-  } else {
+  } else if schedule.next_attempt(@curve, account, point) is none {
     :no_remedy_left
+  } else {
+    :scan_budget_spent
   }
 
   Outcome { status: :failed(reason), rounds }

@@ -44,6 +44,13 @@ test "a point stops at its budget, and the scan at its own" {
   expect scan.status(each(1, 2)) == :failed(:scan_budget_spent)
 }
 
+test "a point that has had every remedy doesn't blame the scan's budget" {
+  var scan = scan_of(2, Settings { ..usual, scan_budget: 21 })
+  scan.stall_for_good()
+  expect scan.tell(0.0, 0.5).verdict == :gave_up
+  expect (scan.status(0), scan.status(1)) == (:failed(:no_remedy_left), :failed(:scan_budget_spent))
+}
+
 test "the last round of a budget can still be accepted" {
   var scan = scan_of(1, Settings { ..usual, point_budget: 1, scan_budget: 1 })
   expect scan.tell(-1.0, 0.0).verdict == :accepted
