@@ -56,10 +56,24 @@ pub type Side = left | right
 pub fn Curve.neighbor(self, point: Size, side: Side) -> Size? {
   require point < @answers.size
 
+  claim if result is some(found) {
+    found < @answers.size and @answers[found] is not none and is_toward(side, point, found)
+  }
+
+  claim every other, answer in @answers {
+    if answer is not none and is_toward(side, point, other) {
+      result is some(found) and (found - point).abs() <= (other - point).abs()
+    }
+  }
+
   match side {
     :left => @answers[..point].find_last_where(answer => answer is not none)
     :right => point + 1 + (try @answers[point + 1..].find_where(answer => answer is not none))
   }
+}
+
+spec fn is_toward(side: Side, point: Int, other: Int) -> Bool {
+  if side is :left { other < point } else { other > point }
 }
 
 // Returns true if the point's answer replaced a higher one, in an approach from that side.
@@ -99,8 +113,8 @@ pub fn Curve.jumps_after(self, point: Int) -> Bool {
   not (segment.slope - high <= leeway and low - segment.slope <= leeway)
 }
 
-// Returns the range of slopes that would be smooth at an end of the curve. It may go on
-// bending as it did, by up to twice as much, since a molecule's repulsive wall keeps steepening.
+// Returns the range of slopes that would be smooth at an end of the curve. It may go on bending as
+// it did, by up to twice as much, since a molecule's repulsive wall keeps steepening.
 fn slopes_at_end(last: Segment, near: Segment, beyond: Segment?) -> (F64, F64) {
   far = beyond else return (near.slope, near.slope)
   bend = (near.slope - far.slope) / (near.middle - far.middle)

@@ -66,15 +66,7 @@ pub type Scan {
   claim @tolerance.is_finite()
   // **Real starts.** An order only names the answer that's now saved for another point, with
   // no accepted point in between.
-  claim if @ledger.current is some(order) and order.start is :neighbor(saved) {
-    saved.point != order.point
-      and saved.point < @curve.answers.size
-      and @curve.answers[saved.point] is some(answer)
-      and answer.round == saved.round
-      and every between in min(saved.point, order.point) + 1..max(saved.point, order.point) {
-        @curve.answers[between] is none
-      }
-  }
+  claim if @ledger.current is some(order) { schedule.is_real(order.start, @curve, order.point) }
   // **Stubbornness.** The scan doesn't end while a point has both rounds left and a remedy to try.
   claim if @ledger.current is none {
     @ledger.granted == @ledger.scan_budget or every point, account in @ledger.accounts {

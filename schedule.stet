@@ -4,6 +4,19 @@ import ./curve { Curve, Side }
 import ./ledger { Account, Attempt, Ledger, Request }
 import ./orders { Action, SavedAnswer, Start, Step }
 
+// The start is a fresh guess, or the answer that's now saved for a neighbor of the point.
+pub spec fn is_real(start: Start, curve: Curve, point: Int) -> Bool {
+  if start is :neighbor(saved) {
+    saved.point != point
+      and saved.point < curve.answers.size
+      and curve.answers[saved.point] is some(answer)
+      and answer.round == saved.round
+      and every other, between in curve.answers {
+        if saved.point < other < point or point < other < saved.point { between is none }
+      }
+  }
+}
+
 // A point without an answer has had this step from a fresh guess and from each neighbor's answer.
 // One with an answer has had it from across each jump beside it, unless a larger step solved it.
 pub spec fn has_had_every_start(curve: Curve, account: Account, point: Size, step: Step) -> Bool {
@@ -35,6 +48,8 @@ pub spec fn has_had_everything(curve: Curve, account: Account, point: Size) -> B
 pub fn next_attempt(curve: Curve, account: Account, point: Size) -> Attempt? {
   require point < curve.answers.size
 
+  claim if result is some(attempt) { is_real(attempt.start, curve, point) }
+  claim if result is some(attempt) { not account.has_tried(attempt.start, attempt.step) }
   claim if result is none { has_had_everything(curve, account, point) }
 
   for step in Step.all {
@@ -71,6 +86,8 @@ fn next_start(curve: Curve, account: Account, point: Size, step: Step) -> Start?
 fn start_from(curve: Curve, point: Size, side: Side) -> Start? {
   require point < curve.answers.size
 
+  claim if result is some(start) { is_real(start, curve, point) }
+
   neighbor = try curve.neighbor(point, side)
   is_useful = curve.answers[point] is none
     or curve.jumps_after(min(point, neighbor))
@@ -94,6 +111,10 @@ pub spec fn is_finished(curve: Curve, ledger: Ledger, phase: Phase, point: Size)
 // which a new answer at `near` may have given a fresh chance, and goes once around the chain.
 pub fn find_work(curve: Curve, ledger: Ledger, phase: Phase, near: Size) -> Request? {
   require curve.answers.size == ledger.accounts.size, near <= ledger.accounts.size
+
+  claim if result is some(request) {
+    ledger.allows(request) and is_real(request.start, curve, request.point)
+  }
 
   claim if result is none {
     every point in 0..ledger.accounts.size { is_finished(curve, ledger, phase, point) }
