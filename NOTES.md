@@ -12,3 +12,29 @@
 4. A restart only asks for an answer that I have: the one that's now saved for the nearest successful shape on that side.
 5. An accepted answer is never lost, and is only replaced by one of lower energy.
 6. While there are rounds to pay for it, no failed point is left with a neighbor's answer untried, and no jump is left without an approach from the other side.
+
+## Other rules
+**Judging a calculation**
+- It's judged on its last `patience` rounds, counted afresh after each remedy and each check. Until it has had that many, it's progressing.
+- It's progressing if its error, as a geometric mean, has halved from the first half of those rounds to the second. It also is if its energy fell in every round while its error grew twice running.
+- Otherwise it's oscillating if its energy turned at least twice, or rose in every round while its error grew. Changes at the level of rounding don't count.
+- Otherwise it has stalled, unless its present rate would reach the goal in the rounds that both budgets still allow.
+
+**Remedies**
+- A remedy is a step size (1, 1/2, 1/4, 1/8 or 1/16) from a starting answer. A neighbor's answer that has been replaced counts as a new starting answer.
+- Starts are tried in the order left neighbor, right neighbor, fresh guess. A neighbor is the nearest accepted point on that side, however far away.
+- Oscillation gets the next smaller step, going on from where it is. A breakdown gets the next smaller step too, with its start loaded again.
+- A stall at a full step gets an untried start if there is one, and any other stall gets the next smaller step. A start that was left early gets its smaller steps later.
+- Steps of fraction f aim for f/4 of the tolerance before the aid is switched off. It's switched off sooner if the error is within the tolerance and is stuck there, or only one round is left.
+- If the check with the aid off misses the tolerance, the calculation goes on with full steps, and is judged as usual.
+- A point that was given up on is tried again when it gets a new neighbor, or a neighbor gets a new answer.
+
+**Jumps**
+- The curve jumps between two neighbors if their energies differ by more than `jump_size` beyond what any slope between those on either side would give. At an end of the curve, the nearest two slopes are extended instead, and two points on their own are compared with a level line.
+- So a jump that's smaller than the curve's bend nearby isn't seen, and nor are two equal jumps in a row. A coarse grid may show a false one, which costs a second approach and stays reported.
+- Second approaches begin only when every point has an answer or has been given up on. Each side of a jump is approached from the other, unless it has already converged from that answer.
+- A new answer replaces the old one only if it's lower by more than 1% of `jump_size`. It's then offered to the next point along, jump or no jump.
+
+**Budgets**
+- A round counts when it's ordered. A point's budget covers all of its attempts, rescues and second approaches, and nothing is held back for the later ones.
+- Points are taken in order, so if the scan's budget is too small, the last ones get no rounds.
