@@ -6,8 +6,8 @@ pub data Answer { energy: F64, error: F64, round: Int }
 pub type JumpSize = F64 where it > 0.0
 
 pub type Curve {
-  positions: List<F64>,
-  jump_size: JumpSize,
+  pub readonly positions: List<F64>,
+  pub readonly jump_size: JumpSize,
   pub readonly answers: List<Answer?>,
   // For each answer that has replaced a higher one, the side that it came from.
   lowered_from: List<Side?>,

@@ -61,6 +61,8 @@ pub type Scan {
   ledger: Ledger,
   watch: Watch,
   phase: Phase = :filling,
+  // What the caller gave to `Scan.new`.
+  given: ProofOnly<Settings>,
 }
   claim @curve.answers.size == @ledger.accounts.size
   claim @tolerance.is_finite()
@@ -73,20 +75,18 @@ pub type Scan {
       account.rounds == @ledger.point_budget or schedule.has_had_everything(@curve, account, point)
     }
   }
-  // The tolerance and the budgets stay what the caller gave.
-  claim every method {
-    identical(@tolerance, old @tolerance)
-      and @ledger.point_budget == old @ledger.point_budget
-      and @ledger.scan_budget == old @ledger.scan_budget
-  }
+  // The tolerance, the budgets and the other settings stay what the caller gave.
+  claim identical(@tolerance, @given.tolerance)
+    and @ledger.point_budget == @given.point_budget
+    and @ledger.scan_budget == @given.scan_budget
+    and identical(@curve.jump_size, @given.jump_size)
+    and @watch.patience == @given.patience
 
 // Begins a scan with one point for each position, such as a bond's length or an angle.
 export fn Scan.new(positions: [F64], settings: Settings) -> Scan fails BadSetup {
   claim if succeeds {
-    result.tolerance == settings.tolerance
-      and result.ledger.point_budget == settings.point_budget
-      and result.ledger.scan_budget == settings.scan_budget
-      and result.curve.answers.size == positions.size
+    identical(result.given, settings)
+      and identical(result.curve.positions, positions)
       and result.curve.answers.all(answer => answer is none)
       and result.ledger.accounts.all(account => account.solved_from.is_empty())
       and result.ledger.history == if result.order() is some(first) { [first] } else { [] }
@@ -102,7 +102,7 @@ export fn Scan.new(positions: [F64], settings: Settings) -> Scan fails BadSetup 
   curve = Curve.new(positions, jump_size)
   var ledger = Ledger.new(positions.size, point_budget, scan_budget)
   if schedule.find_work(curve, ledger, :filling, 0) is some(request) { ledger.grant(request) }
-  Scan { tolerance, curve, ledger, watch: Watch.new(patience) }
+  Scan { tolerance, curve, ledger, watch: Watch.new(patience), given: proof_only(settings) }
 }
 
 // Returns the round to run now, or none if the scan is over. Asking again gives the same order, and
@@ -152,6 +152,9 @@ export fn Scan.report(edit self, round: Int, energy: F64, error: F64) -> Reply f
   claim if succeeds {
     @ledger.history == old @ledger.history + if @order() is some(next) { [next] } else { [] }
   }
+
+  // No report changes the settings or the positions.
+  claim identical(@given, old @given) and identical(@curve.positions, old @curve.positions)
 
   // A report is refused only for these reasons, and then it changes nothing.
   claim succeeds == (last is some(order) and order.round == round and not error < 0.0)

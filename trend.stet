@@ -15,7 +15,7 @@ pub const min_patience = 4
 pub type Patience = Int where it >= min_patience
 
 // The last `patience` readings of a calculation.
-pub type Watch { patience: Patience, window: List<Reading> = [] }
+pub type Watch { pub readonly patience: Patience, window: List<Reading> = [] }
 
 pub fn Watch.new(patience: Patience) -> Watch { Watch { patience } }
 

@@ -2,7 +2,17 @@
 # Builds the library for C, and runs the C tests and the demo. It runs in the package's folder.
 set -eu
 
-stet build --lib c nurse.stet -o dist/c
+# This is README.md's build. Only a release proves that no call panics, and any other build would
+# leave a header that calls every claim unproved.
+stet release nurse.stet --lib c --no-tests -o dist/c
+
+# A C programmer reads both the header and README.md, so they have to agree on what's proved. A
+# header never lists a `claim every method` as proved, so Scan mustn't have one.
+grep -q 'Claims proved' dist/c/nurse.h
+if grep -A 1 'not proved:' dist/c/nurse.h; then
+  echo "The header lists a claim as not proved."
+  exit 1
+fi
 
 compile() {
   name=$1
