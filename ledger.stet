@@ -85,6 +85,11 @@ pub fn Ledger.new(point_count: Size, point_budget: Budget, scan_budget: Budget) 
 pub fn Ledger.rounds_left(self, point: Size) -> Int {
   require point < @accounts.size
 
+  claim result == min(
+    @point_budget - @history.count(order => order.point == point),
+    @scan_budget - @history.size,
+  )
+
   min(@point_budget - @accounts[point].rounds, @scan_budget - @granted)
 }
 

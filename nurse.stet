@@ -201,6 +201,12 @@ export fn Scan.outcome(self, point: Int) -> Outcome? {
     }
   }
 
+  // Its rounds are the orders that the caller has been given for that point.
+  claim if result is some(outcome) {
+    outcome.rounds == @ledger.history.count(order => order.point == point)
+      and outcome.rounds <= @given.point_budget
+  }
+
   account = try @ledger.accounts.get(point)
   rounds = account.rounds
   if @curve.answers[point] is some(answer) { return Outcome { status: :accepted(answer), rounds } }
@@ -222,7 +228,13 @@ export fn Scan.outcome(self, point: Int) -> Outcome? {
 export fn Scan.jumps_after(self, point: Int) -> Bool { @curve.jumps_after(point) }
 
 // Returns the number of rounds that have been granted, including one that's waiting for its report.
-export fn Scan.rounds_granted(self) -> Int { @ledger.granted }
+export fn Scan.rounds_granted(self) -> Int {
+  // The history is every order that the caller has been given.
+  claim result == @ledger.history.size and result <= @given.scan_budget
+  claim if @order() is some(waiting) { waiting.round == result }
+
+  @ledger.granted
+}
 
 fn approach_side(order: Order) -> Side? {
   :neighbor(saved) = order.start else return none
