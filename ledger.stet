@@ -47,7 +47,12 @@ pub type Ledger {
       )
     }
   }
-  // Nor can a remedy pass under another name.
+  // **Smaller steps.** A start gets its step sizes from the largest down, with none skipped.
+  claim every account in @accounts {
+    every attempt in account.attempts { account.has_tried_larger(attempt.start, attempt.step) }
+  }
+  claim if @current is some(order) { @accounts[order.point].has_tried(order.start, order.step) }
+  // An action means what it says, so a remedy can't pass under another name.
   claim every i, order in @history {
     order.action.loads_start() or (i > 0 and goes_on_from(order, @history[i - 1]))
   }
@@ -64,11 +69,18 @@ spec fn goes_on_from(order: Order, last: Order) -> Bool {
   order.point == last.point
     and order.start == last.start
     and (if order.action is :carry_on { order.step == last.step })
+    and (if order.action is :smaller_steps { order.step.fraction() < last.step.fraction() })
     and (if order.action is :aids_off { order.step is :full })
 }
 
 pub fn Account.has_tried(self, start: Start, step: Step) -> Bool {
   @attempts.has(Attempt { start, step })
+}
+
+pub spec fn Account.has_tried_larger(self, start: Start, step: Step) -> Bool {
+  every larger: Step {
+    if Int(larger) < Int(step) { @has_tried(start, larger) }
+  }
 }
 
 // A start that has led to an answer would only lead there again with smaller steps.
@@ -98,6 +110,7 @@ pub spec fn Ledger.allows(self, request: Request) -> Bool {
     and @rounds_left(request.point) > 0
     and (if request.action.is_remedy() {
       not @accounts[request.point].has_tried(request.start, request.step)
+        and @accounts[request.point].has_tried_larger(request.start, request.step)
     })
     and (request.action.loads_start() or (@current is some(last) and continues(request, last)))
 }

@@ -42,5 +42,9 @@ fn restart(point: Size, account: Account, curve: Curve) -> Request? {
 
 // Returns the largest step that hasn't been tried from this start.
 fn untried_step(account: Account, start: Start) -> Step? {
+  claim if result is some(step) {
+    not account.has_tried(start, step) and account.has_tried_larger(start, step)
+  }
+
   Step.all.first_where(step => not account.has_tried(start, step))
 }

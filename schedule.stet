@@ -50,6 +50,7 @@ pub fn next_attempt(curve: Curve, account: Account, point: Size) -> Attempt? {
 
   claim if result is some(attempt) { is_real(attempt.start, curve, point) }
   claim if result is some(attempt) { not account.has_tried(attempt.start, attempt.step) }
+  claim if result is some(attempt) { account.has_tried_larger(attempt.start, attempt.step) }
   claim if result is none { has_had_everything(curve, account, point) }
 
   for step in Step.all {
