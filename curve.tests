@@ -40,6 +40,32 @@ test "a step under the jump size is let go" {
   expect jumps(counting(8), x => 2.0 * x + if x > 3.0 { 0.009 } else { 0.0 }) == []
 }
 
+test "an end may bend up to twice as much as before, or go back to the slope before last" {
+  // The slopes of x * x so far are 1, 3 and 5. So the last may be from 3 to 9, give or take 0.01.
+  (rise, is_jump) = each((2.98, true), (2.995, false), (9.005, false), (9.02, true))
+  sign = each(1.0, -1.0)
+  energies = [0.0, 1.0, 4.0, 9.0, 9.0 + rise].map(energy => sign * energy)
+  lengths = each(counting(5), counting(5).map(x => -x))
+  expect jumps(lengths, x => energies[x.abs().to_int_clamped(0, 4)]).has(3) == is_jump
+  expect jumps(lengths, x => energies[4 - x.abs().to_int_clamped(0, 4)]).has(0) == is_jump
+}
+
+test "a stray point at either end of a bond's curve is a jump" {
+  lengths = List.filled_by(30, i => 1.0 + 0.1 * F64(i))
+  (stray, left) = each((0, 0), (29, 28))
+  error = each(0.02, -0.02)
+  expect jumps(lengths, x => morse(x) + if x == lengths[stray] { error } else { 0.0 }) == [left]
+}
+
+test "a step of exactly the jump size is let go, and the next larger one isn't" {
+  count = each(2..7)
+  step = each(0.01, -0.01)
+  larger = step.nextafter(2.0 * step)
+  expect jumps(counting(count), x => if x < F64(count / 2) { 0.0 } else { step }).is_empty()
+  expect jumps(counting(count), x => if x < F64(count / 2) { 0.0 } else { larger })
+    .has(count / 2 - 1)
+}
+
 test "one stray point is a jump on each side" {
   expect jumps(counting(9), x => if x == 4.0 { 1.0 } else { 0.0 }) == [3, 4]
 }

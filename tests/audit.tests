@@ -5,8 +5,12 @@ import random
 import ../curve { Answer }
 import ../nurse { Scan, Settings }
 import ../orders { Order, SavedAnswer, Start, Step }
+import ./plain_jumps { plain_jumps }
 
 const tolerance = 1e-6
+
+// No made-up curve comes near to a tie with this, so rounding can't decide what's a jump.
+const jump_size = 0.1001
 
 type PointCount = Int where 0 <= it <= 7
 type PointBudget = Int where 0 <= it <= 80
@@ -26,6 +30,7 @@ fn reading(mood: Mood, level: F64, age: Int) -> (F64, F64) {
 }
 
 type Books {
+  positions: List<F64>,
   rounds: List<Int>,
   saved: List<Answer?>,
   remedies: List<(Int, Start, Step)> = [],
@@ -79,7 +84,9 @@ fn Books.check_order(edit self, order: Order, settings: Settings) {
 }
 
 fn Books.check_ending(self, scan: Scan, settings: Settings) {
+  jumps = plain_jumps(@positions, @saved, jump_size)
   for point, answer in @saved {
+    expect scan.jumps_after(point) == jumps.has(point)
     outcome = scan.outcome(point) else panic("no such point")
     expect outcome.rounds == @rounds[point]
     expect if answer is some(kept) {
@@ -92,7 +99,7 @@ fn Books.check_ending(self, scan: Scan, settings: Settings) {
 
     expect answer is not none or outcome.status == :failed(:no_remedy_left)
     for neighbor in @neighbors(point) {
-      if answer is none or scan.jumps_after(min(point, neighbor.point)) {
+      if answer is none or jumps.has(min(point, neighbor.point)) {
         start = Start.neighbor(neighbor)
         expect @solved.has((point, start))
           or Step.all.all(step => @remedies.has((point, start, step)))
@@ -102,9 +109,15 @@ fn Books.check_ending(self, scan: Scan, settings: Settings) {
 }
 
 fn audit(count: PointCount, point_budget: PointBudget, scan_budget: ScanBudget, seed: u64) {
-  settings = Settings { tolerance, jump_size: 0.1, point_budget, scan_budget, patience: 4 }
-  var scan = Scan.new(List.filled_by(count, i => F64(i)), settings)
-  var books = Books { rounds: List.filled(count, 0), saved: List<Answer?>.filled(count, none) }
+  settings = Settings { tolerance, jump_size, point_budget, scan_budget, patience: 4 }
+  positions = List.filled_by(count, i => F64(i))
+  var scan = Scan.new(positions, settings)
+  var books = Books {
+    positions,
+    rounds: List.filled(count, 0),
+    saved: List<Answer?>.filled(count, none),
+  }
+
   var rng = random.new(seed), mood = Mood.converge, level = 0.0, age = 0
 
   while scan.order() is some(order) {
