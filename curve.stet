@@ -84,7 +84,7 @@ pub fn Curve.was_lowered_from(self, point: Size, side: Side) -> Bool {
 }
 
 // The part of the curve from a point with an answer to its neighbor, which is at `end`.
-data Segment { end: Size, middle: F64, width: F64, slope: F64 }
+data Segment { end: Size, middle: F64, run: F64, rise: F64, slope: F64 }
 
 fn Curve.segment(self, point: Size, side: Side) -> Segment? {
   require point < @answers.size
@@ -93,7 +93,7 @@ fn Curve.segment(self, point: Size, side: Side) -> Segment? {
   end = try @neighbor(point, side)
   rise = (try @answers[end]).energy - energy
   run = @positions[end] - @positions[point]
-  Segment { end, middle: @positions[point] + run / 2.0, width: run.abs(), slope: rise / run }
+  Segment { end, middle: @positions[point] + run / 2.0, run, rise, slope: rise / run }
 }
 
 // Returns true if the curve jumps between a point and its right neighbor. A steep wall or a sharp
@@ -101,23 +101,24 @@ fn Curve.segment(self, point: Size, side: Side) -> Segment? {
 pub fn Curve.jumps_after(self, point: Int) -> Bool {
   if not 0 <= point < @answers.size { return false }
   segment = @segment(point, :right) else return false
-  (low, high) = match (@segment(point, :left), @segment(segment.end, :right)) {
-    (some(before), some(after)) => (min(before.slope, after.slope), max(before.slope, after.slope))
+  (one, other) = match (@segment(point, :left), @segment(segment.end, :right)) {
+    (some(before), some(after)) => (before.slope, after.slope)
     (some(before), none) => slopes_at_end(segment, before, @segment(before.end, :left))
     (none, some(after)) => slopes_at_end(segment, after, @segment(after.end, :right))
     (none, none) => (0.0, 0.0)
   }
 
-  // It's written this way so that arithmetic that overflows to NaN counts as a jump.
-  leeway = @jump_size / segment.width
-  not (segment.slope - high <= leeway and low - segment.slope <= leeway)
+  // Comparing slopes instead would hide a jump between points that are very close or far apart. And
+  // with the `not`, arithmetic that overflows to NaN counts as a jump.
+  (a, b) = (one * segment.run, other * segment.run)
+  not (segment.rise - max(a, b) <= @jump_size and min(a, b) - segment.rise <= @jump_size)
 }
 
-// Returns the range of slopes that would be smooth at an end of the curve. It may go on bending as
+// Returns the outermost slopes that would be smooth at an end of the curve. It may go on bending as
 // it did, by up to twice as much, since a molecule's repulsive wall keeps steepening.
 fn slopes_at_end(last: Segment, near: Segment, beyond: Segment?) -> (F64, F64) {
   far = beyond else return (near.slope, near.slope)
   bend = (near.slope - far.slope) / (near.middle - far.middle)
   furthest = near.slope + 2.0 * bend * (last.middle - near.middle)
-  (min(far.slope, furthest), max(far.slope, furthest))
+  (far.slope, furthest)
 }

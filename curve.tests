@@ -85,6 +85,12 @@ test "energies too far apart to subtract are a jump" {
   expect jumps(counting(4), x => if x < 2.0 { -1e308 } else { 1e308 }) == [1]
 }
 
+test "a cliff is found however close together or far apart its points are" {
+  (near, far) = each((1e-320, 2e-320), (1e308, 1.1e308))
+  expect jumps([-near, near], x => 5.0 * x.sign()) == [0]
+  expect jumps([-far, -near, near, far], x => 5.0 * x.sign()).has(1)
+}
+
 test "there's no jump off the ends" {
   expect not Curve.new([1.0], 0.01).jumps_after(each(Int.min_value(), -1, 0, Int.max_value()))
 }
