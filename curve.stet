@@ -1,5 +1,7 @@
 // The energy curve: each shape's position along the scan, and its accepted answer if it has one.
 
+import ./jump
+
 // An accepted answer, and the round that produced it.
 pub data Answer { energy: F64, error: F64, round: Int }
 
@@ -99,6 +101,8 @@ fn Curve.segment(self, point: Size, side: Side) -> Segment? {
 // Returns true if the curve jumps between a point and its right neighbor. A steep wall or a sharp
 // corner isn't a jump, so what counts is the rise or fall that the slopes nearby can't account for.
 pub fn Curve.jumps_after(self, point: Int) -> Bool {
+  claim result == jump.follows(self, point)
+
   if not 0 <= point < @answers.size { return false }
   segment = @segment(point, :right) else return false
   (one, other) = match (@segment(point, :left), @segment(segment.end, :right)) {

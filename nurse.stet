@@ -5,6 +5,7 @@
 must not panic
 
 import ./curve { Answer, Curve, Side, find_misplaced }
+import ./jump
 import ./ledger { Ledger }
 import ./orders { Order }
 import ./remedy
@@ -225,7 +226,11 @@ export fn Scan.outcome(self, point: Int) -> Outcome? {
 
 // Returns true if the accepted energies jump between this point and the next one that has an
 // answer.
-export fn Scan.jumps_after(self, point: Int) -> Bool { @curve.jumps_after(point) }
+export fn Scan.jumps_after(self, point: Int) -> Bool {
+  claim result == jump.follows(@curve, point)
+
+  @curve.jumps_after(point)
+}
 
 // Returns the number of rounds that have been granted, including one that's waiting for its report.
 export fn Scan.rounds_granted(self) -> Int {

@@ -32,7 +32,11 @@ pub type Action =
 
 // Returns true if the round begins by loading the order's start, and false if it goes on from where
 // the last round ended.
-export fn Action.loads_start(self) -> Bool { self is :begin | :restart | :second_approach }
+export fn Action.loads_start(self) -> Bool {
+  claim result == (self is not :carry_on | :smaller_steps | :aids_off)
+
+  self is :begin | :restart | :second_approach
+}
 
 // Permission for one round at one point. Rounds are numbered from 1 through the whole scan, and
 // points from 0.

@@ -1,6 +1,7 @@
 // Chooses which point to work on next, and which answer to start it from.
 
 import ./curve { Curve, Side }
+import ./jump
 import ./ledger { Account, Attempt, Ledger, Request }
 import ./orders { Action, SavedAnswer, Start, Step }
 
@@ -20,7 +21,7 @@ pub spec fn is_real(start: Start, curve: Curve, point: Int) -> Bool {
 // A point without an answer has had this step from a fresh guess and from each neighbor's answer.
 // One with an answer has had it from across each jump beside it, unless a larger step solved it.
 pub spec fn has_had_every_start(curve: Curve, account: Account, point: Size, step: Step) -> Bool {
-  (if curve.answers[point] is none { account.is_done_with(:fresh_guess, step) })
+  (if curve.answers[point] is none { has_had(account, :fresh_guess, step) })
     and has_had_answer_from(curve, account, point, :left, step)
     and has_had_answer_from(curve, account, point, :right, step)
 }
@@ -33,10 +34,17 @@ spec fn has_had_answer_from(
   step: Step,
 ) -> Bool {
   if curve.neighbor(point, side) is some(neighbor) and curve.answers[neighbor] is some(answer) {
-    if curve.answers[point] is none or curve.jumps_after(min(point, neighbor)) {
-      account.is_done_with(:neighbor(SavedAnswer { point: neighbor, round: answer.round }), step)
+    if curve.answers[point] is none or jump.follows(curve, min(point, neighbor)) {
+      has_had(account, :neighbor(SavedAnswer { point: neighbor, round: answer.round }), step)
     }
   }
+}
+
+// The ledger's claims tie an account's attempts to the orders that were given, and those of
+// `Scan.report` tie its solved starts to the rounds that passed.
+spec fn has_had(account: Account, start: Start, step: Step) -> Bool {
+  account.solved_from.has(start)
+    or any attempt in account.attempts { attempt.start == start and attempt.step == step }
 }
 
 pub spec fn has_had_everything(curve: Curve, account: Account, point: Size) -> Bool {
