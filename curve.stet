@@ -112,6 +112,8 @@ pub fn Curve.jumps_after(self, point: Int) -> Bool {
     (none, none) => (0.0, 0.0)
   }
 
+  prove identical((one, other), jump.slopes_around(self, point, segment.end))
+
   // Comparing slopes instead would hide a jump between points that are very close or far apart. And
   // with the `not`, arithmetic that overflows to NaN counts as a jump.
   (a, b) = (one * segment.run, other * segment.run)
