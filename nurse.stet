@@ -66,7 +66,7 @@ pub type Scan {
   given: ProofOnly<Settings>,
 }
   claim @curve.answers.size == @ledger.accounts.size
-  claim @tolerance.is_finite()
+  claim @tolerance.is_finite() and @tolerance > 0.0
   // **Real starts.** An order only names the answer that's now saved for another point, with
   // no accepted point in between.
   claim if @ledger.current is some(order) { schedule.is_real(order.start, @curve, order.point) }
@@ -123,6 +123,17 @@ export fn Scan.report(edit self, round: Int, energy: F64, error: F64) -> Reply f
   claim if succeeds and result.verdict is :accepted { passes }
   claim if succeeds and passes and last is some(order) and answers[order.point] is none {
     result.verdict is :accepted
+  }
+
+  // An aided round is followed by a check with the aid off if its error is at most f/4 of the
+  // tolerance, or is within the tolerance when one round is left. It never is if it's outside that.
+  claim if succeeds and last is some(order) and order.step is not :full {
+    rounds_left = (old @ledger).rounds_left(order.point)
+    is_checked = @order() is some(next) and next.action is :aids_off
+    is_ready = error <= @tolerance * order.step.fraction() / 4.0
+      or (error <= @tolerance and rounds_left == 1)
+    (if energy.is_finite() and is_ready and rounds_left > 0 { is_checked })
+      and (if is_checked { error <= @tolerance })
   }
 
   // **Answers.** The accepted round becomes its point's answer, and no other answer changes.

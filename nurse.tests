@@ -145,11 +145,30 @@ test "an answer that falls apart without the aid doesn't get the same step again
   expect scan.next_move() == (:smaller_steps, :quarter)
 }
 
+test "steps of fraction f go on until the error is f/4 of the tolerance" {
+  (swings, target) = each((1, 1e-8 / 8.0), (2, 1e-8 / 16.0), (3, 1e-8 / 32.0), (4, 1e-8 / 64.0))
+  var scan = scan_of(1)
+  for _ in 0..swings { _ = scan.oscillate() }
+  expect scan.tell(-1.0, target.nextafter(1.0)).trend == :progressing
+  expect scan.waiting().action == :carry_on
+  expect scan.tell(-1.0, target).trend == :settled
+  expect scan.next_move() == (:aids_off, :full)
+}
+
 test "the aid is switched off if the error is stuck within the tolerance" {
   var scan = scan_of(1)
   _ = scan.oscillate()
-  expect scan.stall(9e-9).trend == :settled
+  error = each(9e-9, 1e-8)
+  reply = if each(true, false) { scan.stall(error) } else { scan.oscillate(error) }
+  expect reply.trend == :settled
   expect scan.next_move() == (:aids_off, :full)
+}
+
+test "the aid stays on if the error is stuck just outside the tolerance" {
+  var scan = scan_of(1)
+  _ = scan.oscillate()
+  expect scan.stall((1e-8).nextafter(1.0)).trend == :stalled
+  expect scan.next_move() == (:smaller_steps, :quarter)
 }
 
 test "the last round goes to the check, and without one the point isn't accepted" {

@@ -10,6 +10,9 @@ import ./trend { Trend }
 // converge, one full step can still multiply the error by up to 2 / f. So they aim that much below
 // the tolerance, with as much again to spare.
 pub fn target_error(step: Step, tolerance: F64) -> F64 {
+  // An aid never loosens the tolerance.
+  claim if tolerance > 0.0 { result <= tolerance }
+
   if step is :full { tolerance } else { tolerance * step.fraction() / 4.0 }
 }
 

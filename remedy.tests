@@ -27,3 +27,7 @@ test "oscillation gets smaller steps first, and a stall gets another start first
 test "a stall that follows smaller steps gets smaller ones still" {
   expect after(:stalled, [:full, :half], has_right: true) == (:smaller_steps, left, :quarter)
 }
+
+test "a step of fraction f aims for f/4 of the tolerance, and a full one for all of it" {
+  expect Step.all.map(step => target_error(step, 64.0)) == [64.0, 8.0, 4.0, 2.0, 1.0]
+}
