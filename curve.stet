@@ -24,8 +24,17 @@ pub fn Curve.new(positions: [F64], jump_size: JumpSize) -> Curve {
   }
 }
 
+// The positions are finite, and all rising or all falling.
+pub spec fn are_in_order(positions: [F64]) -> Bool {
+  is_rising = every i in 1..positions.size { positions[i - 1] < positions[i] }
+  is_falling = every i in 1..positions.size { positions[i - 1] > positions[i] }
+  (is_rising or is_falling) and every position in positions { position.is_finite() }
+}
+
 // Returns the first position that isn't finite, or that doesn't go on in the same direction.
 pub fn find_misplaced(positions: [F64]) -> Size? {
+  claim (result is none) == are_in_order(positions)
+
   for i, position in positions {
     if not position.is_finite() { return i }
     if i == 0 { continue }

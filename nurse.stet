@@ -4,7 +4,7 @@
 // A panic would abort the C program, and lose the calculations that it has done.
 must not panic
 
-import ./curve { Answer, Curve, Side, find_misplaced }
+import ./curve { Answer, Curve, Side, are_in_order, find_misplaced }
 import ./jump
 import ./ledger { Ledger }
 import ./orders { Order }
@@ -85,6 +85,9 @@ pub type Scan {
 
 // Begins a scan with one point for each position, such as a bond's length or an angle.
 export fn Scan.new(positions: [F64], settings: Settings) -> Scan fails BadSetup {
+  // A scan is refused only for the reasons that BadSetup gives, and always for those.
+  claim succeeds == (are_sound(settings) and are_in_order(positions))
+
   claim if succeeds {
     identical(result.given, settings)
       and identical(result.curve.positions, positions)
@@ -104,6 +107,14 @@ export fn Scan.new(positions: [F64], settings: Settings) -> Scan fails BadSetup 
   var ledger = Ledger.new(positions.size, point_budget, scan_budget)
   if schedule.find_work(curve, ledger, :filling, 0) is some(request) { ledger.grant(request) }
   Scan { tolerance, curve, ledger, watch: Watch.new(patience), given: proof_only(settings) }
+}
+
+spec fn are_sound(settings: Settings) -> Bool {
+  0.0 < settings.tolerance < F64.infinity()
+    and 0.0 < settings.jump_size < F64.infinity()
+    and settings.point_budget >= 0
+    and settings.scan_budget >= 0
+    and settings.patience >= 4
 }
 
 // Returns the round to run now, or none if the scan is over. Asking again gives the same order, and
@@ -148,6 +159,20 @@ export fn Scan.report(edit self, round: Int, energy: F64, error: F64) -> Reply f
 
   claim if succeeds and result.verdict is :accepted and last is some(order) {
     if answers[order.point] is some(earlier) { energy < earlier.energy }
+  }
+
+  // A round that passes replaces an answer exactly when it's lower by over 1% of the jump size.
+  claim if succeeds and passes and last is some(order) and answers[order.point] is some(earlier) {
+    (result.verdict is :accepted) == (earlier.energy - energy > @curve.jump_size / 100.0)
+  }
+
+  // The other verdicts mean what they say, too.
+  claim if succeeds and last is some(order) {
+    match result.verdict {
+      :working => @order() is some(next) and next.point == order.point
+      :accepted | :no_better => @curve.answers[order.point] is not none
+      :gave_up => @curve.answers[order.point] is none
+    }
   }
 
   // A start only counts as solved by a round that passes.

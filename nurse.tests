@@ -292,6 +292,12 @@ test "a jump that survives a second approach is reported, and the first answer s
   expect scan.status(3) == :accepted(Answer { energy: 0.0, error: 0.0, round: 4 })
 }
 
+test "a new answer has to be lower by more than 1% of the jump size" {
+  (energy, verdict) = each((-0.0001, Verdict.no_better), (-0.000101, Verdict.accepted))
+  var scan = finished_curve(cliff)
+  expect scan.tell(energy, 0.0).verdict == verdict
+}
+
 test "a second approach gets remedies too, and loses nothing if it fails" {
   var scan = finished_curve(cliff)
   for _ in 0..4 { expect scan.oscillate().verdict == :working }
