@@ -37,4 +37,5 @@
 
 **Budgets**
 - A round counts when it's ordered. A point's budget covers all of its attempts, rescues and second approaches, and nothing is held back for the later ones.
+- A failed point's reason is its own budget if it used all of that. Otherwise it's the scan's budget if it had a remedy left, or if its last one was still working when the rounds ran out.
 - Points are taken in order, so if the scan's budget is too small, the last ones get no rounds.

@@ -62,11 +62,16 @@ pub type Scan {
   ledger: Ledger,
   watch: Watch,
   phase: Phase = :filling,
+  // The latest point that ran out of rounds while its calculation was going well.
+  cut_short: Size? = none,
   // What the caller gave to `Scan.new`.
   given: ProofOnly<Settings>,
 }
   claim @curve.answers.size == @ledger.accounts.size
   claim @tolerance.is_finite() and @tolerance > 0.0
+  claim if @cut_short is some(point) {
+    point < @ledger.accounts.size and @ledger.rounds_left(point) == 0
+  }
   // **Real starts.** An order only names the answer that's now saved for another point, with
   // no accepted point in between.
   claim if @ledger.current is some(order) { schedule.is_real(order.start, @curve, order.point) }
@@ -223,6 +228,7 @@ export fn Scan.report(edit self, round: Int, energy: F64, error: F64) -> Reply f
     return Reply { trend, verdict: :working }
   }
 
+  if trend is :progressing | :settled { @cut_short = order.point }
   @move_on(order.point)
   Reply { trend, verdict: if @curve.answers[order.point] is none { :gave_up } else { :no_better } }
 }
@@ -244,6 +250,19 @@ export fn Scan.outcome(self, point: Int) -> Outcome? {
       and outcome.rounds <= @given.point_budget
   }
 
+  // A point only fails once the scan is over, and the reason that's given is true.
+  claim if result is some(outcome) {
+    match outcome.status {
+      :accepted(_) => true
+      :pending => @order() is not none
+      :failed(reason) => @order() is none and match reason {
+        :point_budget_spent => outcome.rounds == @given.point_budget
+        :scan_budget_spent => @ledger.history.size == @given.scan_budget
+        :no_remedy_left => schedule.has_had_everything(@curve, @ledger.accounts[point], point)
+      }
+    }
+  }
+
   account = try @ledger.accounts.get(point)
   rounds = account.rounds
   if @curve.answers[point] is some(answer) { return Outcome { status: :accepted(answer), rounds } }
@@ -251,7 +270,7 @@ export fn Scan.outcome(self, point: Int) -> Outcome? {
 
   reason: Reason = if rounds == @ledger.point_budget {
     :point_budget_spent
-  } else if schedule.next_attempt(@curve, account, point) is none {
+  } else if @cut_short != point and schedule.next_attempt(@curve, account, point) is none {
     :no_remedy_left
   } else {
     :scan_budget_spent

@@ -51,6 +51,15 @@ test "a point that has had every remedy doesn't blame the scan's budget" {
   expect (scan.status(0), scan.status(1)) == (:failed(:no_remedy_left), :failed(:scan_budget_spent))
 }
 
+test "a point whose last remedy was working when the scan's rounds ran out blames the budget" {
+  var scan = scan_of(1, Settings { ..usual, scan_budget: 17 })
+  for _ in 0..4 { _ = scan.oscillate() }
+  expect scan.next_move() == (:smaller_steps, :sixteenth)
+  (error, trend) = each((0.1, Trend.progressing), (0.0, Trend.settled))
+  expect scan.tell(0.0, error) == Reply { trend, verdict: :gave_up }
+  expect scan.status(0) == :failed(:scan_budget_spent)
+}
+
 test "the last round of a budget can still be accepted" {
   var scan = scan_of(1, Settings { ..usual, point_budget: 1, scan_budget: 1 })
   expect scan.tell(-1.0, 0.0).verdict == :accepted

@@ -60,6 +60,9 @@ pub fn next_attempt(curve: Curve, account: Account, point: Size) -> Attempt? {
   claim if result is some(attempt) { not account.has_tried(attempt.start, attempt.step) }
   claim if result is some(attempt) { account.has_tried_larger(attempt.start, attempt.step) }
   claim if result is none { has_had_everything(curve, account, point) }
+  claim if result is not none and curve.answers[point] is none {
+    not has_had_everything(curve, account, point)
+  }
 
   for step in Step.all {
     if next_start(curve, account, point, step) is some(start) { return Attempt { start, step } }
