@@ -17,7 +17,7 @@
 **Judging a calculation**
 - It's judged on its last `patience` rounds, counted afresh after each remedy and each check. Until it has had that many, it's progressing.
 - It's progressing if its error, as a geometric mean, has halved from the first half of those rounds to the second. It also is if its energy fell in every round while its error grew twice running.
-- Otherwise it's oscillating if its energy turned at least twice, or rose in every round while its error grew. Changes at the level of rounding don't count.
+- Otherwise it's oscillating if its energy turned at least twice, or rose in every round while its error grew. A change of up to 16 rounding errors (about 4e-15 of the energy) doesn't count.
 - Otherwise it has stalled, unless its present rate would reach the goal in the rounds that both budgets still allow.
 
 **Remedies**

@@ -203,6 +203,17 @@ test "a stall with no other start to turn to gets every smaller step" {
   expect scan.stall() == Reply { trend: :stalled, verdict: :gave_up }
 }
 
+test "a slow calculation is judged by the rounds that both budgets still allow" {
+  // After four rounds, it needs 172 more.
+  (budget, expected) = each((175, Trend.stalled), (176, Trend.progressing))
+  var scan = scan_of(
+    1,
+    each(Settings { ..usual, point_budget: budget }, Settings { ..usual, scan_budget: budget }),
+  )
+  trends = List.filled_by(4, n => scan.tell(0.0, (0.9).powi(n)).trend)
+  expect trends[3] == expected
+}
+
 test "a breakdown loads the start again, with a smaller step" {
   var scan = scan_of(1)
   expect scan.tell(-1.0, F64.infinity()) == Reply { trend: :broken, verdict: :working }

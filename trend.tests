@@ -72,3 +72,63 @@ test "the goal itself is small enough, but not with an energy that's no number" 
   expect watch.observe(Reading { energy: bad, error: 0.0 }, ample) == :broken
   expect watch.observe(Reading { energy: -1.0, error: bad }, ample) == :broken
 }
+
+// Returns the trend of one full window. These tests come at each rule's limit from both sides.
+fn judge(energies: [F64], errors: [F64], goal: Goal = ample) -> Trend {
+  var watch = Watch.new(errors.size), trend = Trend.broken
+  for round, error in errors {
+    trend = watch.observe(Reading { energy: energies[round], error }, goal)
+  }
+
+  trend
+}
+
+const swing = [0.0, 1.0, 0.0, 1.0, 0.0, 1.0, 0.0, 1.0]
+
+test "the error has to halve, as a geometric mean" {
+  expect judge(swing, [1.0, 1.0, 0.5, 0.5]) == :progressing
+  expect judge(swing, [1.0, 1.0, 0.501, 0.5]) == :oscillating
+  expect judge(swing, [1.0, 1.0, 2.0, 0.12]) == :progressing
+}
+
+test "every round of each half counts, and the middle one of an odd window doesn't" {
+  low = each(4..8)
+  expect judge(swing, List.filled_by(8, n => if n == low { 0.06 } else { 1.0 })) == :progressing
+  expect judge(swing, [1.0, 1.0, each(0.001, 1000.0), 0.49, 0.49]) == :progressing
+  expect judge(swing, [1.0, 1.0, each(0.001, 1000.0), 0.51, 0.51]) == :oscillating
+}
+
+test "one turn isn't oscillation, and two are, even with level rounds between them" {
+  errors = List.filled(6, 0.5)
+  expect judge([0.0, 1.0, 2.0, 1.0, 0.0, -1.0], errors) == :stalled
+  expect judge([0.0, 1.0, 1.0, 0.0, 0.0, 1.0], errors) == :oscillating
+}
+
+test "a climb is only oscillation if the energy rises in every round and the error grows" {
+  expect judge([0.0, 1.0, 2.0, 3.0], [1.0, 1.0, 1.0, 1.001]) == :oscillating
+  expect judge([0.0, 1.0, 2.0, 3.0], [1.0, 1.0, 1.0, each(1.0, 0.999)]) == :stalled
+  expect judge([0.0, 1.0, 1.0, 3.0], [1.0, 2.0, 3.0, 4.0]) == :stalled
+  expect judge(List.filled(4, each(-76.0, 0.0)), [1.0, 2.0, 3.0, 4.0]) == :stalled
+}
+
+test "a slide is only progress if the energy falls in every round and the error grows twice running" {
+  downhill = [3.0, 2.0, 1.0, 0.0]
+  expect judge(downhill, each([1.0, 2.0, 3.0, 3.0], [1.0, 1.0, 2.0, 3.0])) == :progressing
+  expect judge(downhill, each([1.0, 2.0, 2.0, 3.0], [1.0, 2.0, 1.0, 2.0])) == :stalled
+  expect judge([3.0, 2.0, 2.0, 0.0], [1.0, 2.0, 3.0, 4.0]) == :stalled
+}
+
+test "a swing counts once it's over 16 times the rounding error" {
+  (size, expected) = each((15.0, Trend.stalled), (17.0, Trend.oscillating))
+  level = each(-64.0, 64.0)
+  energies = swing.map(turn => level * (1.0 + turn * size * F64.epsilon()))
+  expect judge(energies, List.filled(8, 0.5)) == expected
+}
+
+test "a slow calculation's rate is measured to the round, in a window of any size" {
+  patience = each(4..9)
+  errors = List.filled_by(patience, n => (0.9).powi(n))
+  error = errors[patience - 1] * (0.9).pow(100.5)
+  (rounds_left, expected) = each((100, Trend.stalled), (101, Trend.progressing))
+  expect judge(List.filled(patience, 0.0), errors, Goal { error, rounds_left }) == expected
+}
