@@ -35,7 +35,10 @@ type Books {
   saved: List<Answer?>,
   remedies: List<(Int, Start, Step)> = [],
   solved: List<(Int, Start)> = [],
+  // For each point whose answer has been replaced, the point that the new one started from.
+  lowered_by: Map<Int, Int> = Map(),
   last: Order? = none,
+  is_reviewing: Bool = false,
 }
 
 // Returns the nearest saved answer on each side of a point.
@@ -50,6 +53,43 @@ fn Books.neighbors(self, point: Int) -> List<SavedAnswer> {
   }
 
   found
+}
+
+// Returns the remedies that NOTES.md still owes a point, in the order that they should come.
+fn Books.owed(self, point: Int) -> List<(Start, Step)> {
+  jumps = plain_jumps(@positions, @saved, jump_size)
+  var starts = List<Start>()
+  for neighbor in @neighbors(point) {
+    is_passed_along = @lowered_by.get(neighbor.point) is some(source)
+      and (source < neighbor.point) == (neighbor.point < point)
+    if @saved[point] is none or jumps.has(min(point, neighbor.point)) or is_passed_along {
+      starts.push(:neighbor(neighbor))
+    }
+  }
+
+  if @saved[point] is none { starts.push(:fresh_guess) }
+  Step.all
+    .flat_map(step => starts.map(start => (start, step)))
+    .filter(
+      ((start, step)) => not @solved.has((point, start)) and not @remedies.has((point, start, step))
+    )
+}
+
+// Checks that an order which loads a start is the one that's due, so that no round is wasted.
+fn Books.check_choice(edit self, order: Order, settings: Settings, is_after_breakdown: Bool) {
+  if not order.action.loads_start() { return }
+  is_reload = is_after_breakdown and @last?.point == order.point and @last?.start == order.start
+  expect is_reload or @owed(order.point).first() == (order.start, order.step)
+  expect (order.action == :begin) == (@rounds[order.point] == 0)
+
+  if order.action is :second_approach and not @is_reviewing {
+    @is_reviewing = true
+    for point, answer in @saved {
+      if answer is none or point < order.point {
+        expect @rounds[point] == settings.point_budget or @owed(point).is_empty()
+      }
+    }
+  }
 }
 
 fn Books.check_order(edit self, order: Order, settings: Settings) {
@@ -98,6 +138,7 @@ fn Books.check_ending(self, scan: Scan, settings: Settings) {
     if @rounds[point] == settings.point_budget or @rounds.sum() == settings.scan_budget { continue }
 
     expect answer is not none or outcome.status == :failed(:no_remedy_left)
+    expect @owed(point).is_empty()
     for neighbor in @neighbors(point) {
       if answer is none or jumps.has(min(point, neighbor.point)) {
         start = Start.neighbor(neighbor)
@@ -108,9 +149,22 @@ fn Books.check_ending(self, scan: Scan, settings: Settings) {
   }
 }
 
+// Returns positions that rise or fall, evenly or not.
+fn grid(count: PointCount, edit rng: random.Rng) -> List<F64> {
+  direction = if rng.below(2) == 0 { 1.0 } else { -1.0 }
+  widest = 1 + rng.below(3)
+  var positions = List<F64>()
+  for _ in 0..count {
+    positions.push((positions.last() else 0.0) + direction * F64(1 + rng.below(widest)))
+  }
+
+  positions
+}
+
 fn audit(count: PointCount, point_budget: PointBudget, scan_budget: ScanBudget, seed: u64) {
   settings = Settings { tolerance, jump_size, point_budget, scan_budget, patience: 4 }
-  positions = List.filled_by(count, i => F64(i))
+  var rng = random.new(seed)
+  positions = grid(count, edit rng)
   var scan = Scan.new(positions, settings)
   var books = Books {
     positions,
@@ -118,9 +172,10 @@ fn audit(count: PointCount, point_budget: PointBudget, scan_budget: ScanBudget, 
     saved: List<Answer?>.filled(count, none),
   }
 
-  var rng = random.new(seed), mood = Mood.converge, level = 0.0, age = 0
+  var mood = Mood.converge, level = 0.0, age = 0, is_after_breakdown = false
 
   while scan.order() is some(order) {
+    books.check_choice(order, settings, is_after_breakdown)
     books.check_order(order, settings)
     if order.action is not :carry_on {
       (mood, level, age) = (Mood.all[rng.below(Mood.all.size)], F64(rng.below(4)), rng.below(2))
@@ -128,6 +183,7 @@ fn audit(count: PointCount, point_budget: PointBudget, scan_budget: ScanBudget, 
 
     (energy, error) = reading(mood, level, age)
     age += 1
+    is_after_breakdown = mood == :explode
     verdict = scan.report(order.round, energy, error).verdict
 
     passes = order.step == :full and error <= tolerance and energy.is_finite()
@@ -136,6 +192,9 @@ fn audit(count: PointCount, point_budget: PointBudget, scan_budget: ScanBudget, 
     expect (verdict == :accepted) == (passes and energy < (earlier?.energy else F64.infinity()))
     if verdict == :accepted {
       books.saved[order.point] = Answer { energy, error, round: order.round }
+      if earlier is not none and order.start is :neighbor(source) {
+        books.lowered_by[order.point] = source.point
+      }
     }
 
     if verdict == :working { expect scan.order()?.point == order.point }
