@@ -1,5 +1,5 @@
 #!/bin/sh
-# Builds the library for C, and runs the C tests and the demo. It runs in the package's folder.
+# Builds the library for C, and runs the C tests and the examples. It runs in the package's folder.
 set -eu
 
 # This is README.md's build. Only a release proves that no call panics, and any other build would
@@ -26,3 +26,14 @@ dist/tests
 # The demo fails unless its curve is complete and smooth.
 compile demo hosts/c/demo.c
 dist/demo
+
+# Callers copy README.md's example, so it has to find its square roots.
+awk '/^```/ { is_c = $0 == "```c"; next } is_c' README.md > dist/readme.c
+compile readme dist/readme.c
+dist/readme > dist/readme.txt
+diff dist/readme.txt - <<EOF
+0: -1.414214
+1: -1.581139
+2: -1.732051
+3: -1.870829
+EOF
