@@ -94,9 +94,9 @@ pub proof fn step_is_found(curve: Curve, point: Size, next: Size, from: F64, to:
   claim curve.jumps_after(point) == (rise(curve, point, next).abs() > curve.jump_size)
 
   if curve.neighbor(point, :left) is some(before) {
+    // The stretch on each side is level.
     level_has_no_slope(curve, point, before)
     if curve.neighbor(before, :left) is some(far) {
-      level_has_no_slope(curve, before, far)
       level_has_no_bend(curve, point, next, point, before, far)
     }
   }
@@ -104,15 +104,14 @@ pub proof fn step_is_found(curve: Curve, point: Size, next: Size, from: F64, to:
   if curve.neighbor(next, :right) is some(after) {
     level_has_no_slope(curve, next, after)
     if curve.neighbor(after, :right) is some(far) {
-      level_has_no_slope(curve, after, far)
       level_has_no_bend(curve, point, next, next, after, far)
     }
   }
 
   (one, other) = slopes_around(curve, point, next)
+
+  // So the step is compared with a level line.
   prove one == 0.0 and other == 0.0
-  prove energy(curve, point).abs() <= 1e9 and energy(curve, next).abs() <= 1e9
-  prove position(curve, point).abs() <= 1e6 and position(curve, next).abs() <= 1e6
   off_level(rise(curve, point, next), run(curve, point, next), one, other, curve.jump_size)
 }
 

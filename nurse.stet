@@ -214,6 +214,9 @@ export fn Scan.report(edit self, round: Int, energy: F64, error: F64) -> Reply f
   is_stuck = trend is :oscillating | :stalled or (trend is :progressing and rounds_left == 1)
   if is_stuck and error <= @tolerance { trend = :settled }
 
+  // Whichever way it settled, the error is within the tolerance.
+  prove if trend is :settled { error <= @tolerance }
+
   if trend is :settled and order.step is :full {
     @ledger.note_solved(order.point, order.start)
     is_kept = @curve.offer(order.point, Answer { energy, error, round }, approach_side(order))

@@ -8,9 +8,7 @@ proof fn off_level(change: F64, width: F64, one: F64, other: F64, size: F64) {
   claim is_off(change, width, one, other, size) == (change.abs() > size)
 
   prove one * width == 0.0 and other * width == 0.0
-  prove max(one * width, other * width) == 0.0 and min(one * width, other * width) == 0.0
   prove change - max(one * width, other * width) == change
-  prove min(one * width, other * width) - change == -change
 }
 
 proof fn level_has_no_slope(curve: Curve, a: Size, b: Size) {
@@ -20,9 +18,7 @@ proof fn level_has_no_slope(curve: Curve, a: Size, b: Size) {
   claim slope(curve, a, b) == 0.0
 
   prove position(curve, a).abs() <= 1e6 and position(curve, b).abs() <= 1e6
-  prove run(curve, min(a, b), max(a, b)).abs() >= 1e-6
   prove run(curve, a, b).abs() >= 1e-7
-  prove rise(curve, a, b) == 0.0
 }
 
 proof fn level_has_no_bend(curve: Curve, point: Size, next: Size, a: Size, b: Size, c: Size) {
@@ -50,9 +46,6 @@ proof fn off_cliff(change: F64, width: F64, one: F64, other: F64, size: F64, ste
   claim if change.abs() > 1.001 * (steepest * width.abs() + size) {
     is_off(change, width, one, other, size)
   }
-
-  prove (one * width).abs() <= 1.0001 * (steepest * width.abs()) + 1e-30
-  prove (other * width).abs() <= 1.0001 * (steepest * width.abs()) + 1e-30
 }
 
 proof fn off_bend(change: F64, width: F64, one: F64, other: F64, size: F64) {
@@ -85,14 +78,10 @@ proof fn steep_enough(change: F64, width: F64, high: F64) {
 
   claim if width > 0.0 { change - high * width <= 1e-10 } else { high * width - change <= 1e-10 }
 
-  prove (change / width * width - change).abs() <= 1e-11
-
   if width > 0.0 {
     prove change / width * width - 1e-11 <= high * width
-    prove change - high * width <= 1e-10 by { cases change - high * width >= 0.0 }
   } else {
     prove change / width * width + 1e-11 >= high * width
-    prove high * width - change <= 1e-10 by { cases high * width - change >= 0.0 }
   }
 }
 
@@ -101,13 +90,9 @@ proof fn shallow_enough(change: F64, width: F64, low: F64) {
 
   claim if width > 0.0 { low * width - change <= 1e-10 } else { change - low * width <= 1e-10 }
 
-  prove (change / width * width - change).abs() <= 1e-11
-
   if width > 0.0 {
     prove change / width * width + 1e-11 >= low * width
-    prove low * width - change <= 1e-10 by { cases low * width - change >= 0.0 }
   } else {
     prove change / width * width - 1e-11 <= low * width
-    prove change - low * width <= 1e-10 by { cases change - low * width >= 0.0 }
   }
 }
