@@ -58,16 +58,30 @@ NOTES.md says how calculations are judged, and in what order the remedies come.
 
 ## What's proved
 For any readings that you report:
-- A point is accepted only for a round that was ordered with a full step, and that reported a finite energy and an error within the tolerance you first gave. Such a round is always accepted if the point has no answer yet.
-- At one point, no step size is ordered as a remedy twice from the same starting answer. Going back to a full step to check an answer isn't a remedy.
-- The rounds granted never exceed the budget for a point or for the scan.
-- A restart only names the answer that's now saved for the nearest accepted point on one side.
-- An accepted answer is never lost, and is only replaced by one of lower energy.
-- The scan doesn't end while both budgets allow a point another round and it has a remedy left. A point without an answer gets every step size from a fresh guess and from each neighbor's answer. A point beside a jump that was found gets the answer from the other side, with every step size until one converges. Finding the jumps is only tested.
-- A report is refused only if it's for the wrong round or has a negative error, and then it changes nothing.
-- No call panics, given values of the header's types and enough memory.
+- **Setup.** A scan is refused exactly when its settings or positions break the rules in the header. After that, they never change.
+- **Acceptance.** A point is accepted only for a round that was ordered with a full step, and that reported a finite energy and an error within the tolerance you first gave. Such a round is always accepted if the point has no answer yet.
+- **Aids.** A smaller step of fraction f is followed by a check with the aid off once the energy is finite and the error is down to f/4 of the tolerance, if a round is left. No check is ordered while the error is outside the tolerance.
+- **Remedies.** At one point, no step size is ordered as a remedy twice from the same starting answer. Going back to a full step to check an answer isn't a remedy. `smaller_steps` always has a smaller step than the round before, at the same point and from the same start.
+- **Budgets.** The rounds granted never exceed the budget for a point or for the scan. `rounds_granted` and an outcome's `rounds` count exactly the orders that you were given.
+- **Starts.** A restart only names the answer that's now saved for the nearest accepted point on one side.
+- **Answers.** An accepted answer is never lost. It's replaced exactly when a round that could be accepted is lower by more than 1% of `jump_size`.
+- **Stubbornness.** The scan doesn't end while both budgets allow a point another round and it has a remedy left. A point without an answer gets every step size from a fresh guess and from each neighbor's answer. A point beside a jump gets the answer from the other side, with every step size until one converges.
+- **Jumps.** The library finds exactly the jumps that jump.stet defines, in code that's separate from the search. That definition has the same formula, so three things are proved of it as well. They hold for numbers of ordinary size, and jump.stet gives the ranges.
+  - If a curve is level apart from one step, that step is a jump exactly when it's over `jump_size`, even at an end or across failed points.
+  - Away from the ends, a change is a jump if it's over `jump_size` beyond what the steeper slope beside it would give, with 0.1% allowed for rounding.
+  - Away from the ends, a slope that's between those on each side is never a jump.
+- **Verdicts and reasons.** `working` is followed by an order for the same point, `no_better` leaves a point with its answer, and `gave_up` is only said of one with none. A point only fails once the scan is over. The budget that it blames is really spent, and `no_remedy_left` means that every remedy was ordered.
+- **Mistakes.** A report is refused only if it's for the wrong round or has a negative error, and then it changes nothing.
+- **Panics.** No call panics, given values of the header's types and enough memory.
+
+The proofs are about the Stet source. They stop at the orders and the reports, so they can't tell whether your program ran the step that was ordered, or saved the right answer. The header from the command above lists the exported calls' claims as proved, and test/hosts.sh checks that. One from `stet build` calls them all unproved, since that command runs no proofs.
+
+The only checks at run time are on what you pass in: the settings, the positions, each report, and that an enum's value is one of the header's.
 
 ## What's only tested
-Telling progress from oscillation and stalling, the order of the remedies, finding jumps, the reasons given for failed points, the checks on settings, and the C interface and callers. The toy molecule's curve is compared with a plain search on some 540 grids, and on one of 100,000 points. No real chemistry program has been tried.
+- Telling progress from oscillation and stalling, and switching an aid off early because the error is stuck. Examples come at each limit from both sides.
+- The order of the remedies, passing a lower answer along, and which reason is given when several are true. tests/audit.tests checks the first two on generated scans, against its own books.
+- That the allowance for bending at the ends of a curve is a sensible one. Examples and a plain model, which the audit also uses, check where the jumps are.
+- The C interface, the demo and the example above. The toy molecule's curve is compared with a plain search on some 540 grids, and on one of 100,000 points. No real chemistry program has been tried.
 
 A smooth curve isn't always the lowest one. If a scan stays on a higher solution from end to end, there's no jump to find.
