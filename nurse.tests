@@ -376,3 +376,22 @@ test "a lower answer is passed along even where no jump is left to see" {
   expect scan.tell(0.0, 0.0).verdict == :no_better
   expect scan.order() is none
 }
+
+test "a lower answer is still passed along after it has rescued a failed point" {
+  var scan = scan_of(6)
+  scan.settle(0.005)
+  while scan.waiting().point == 1 { _ = scan.tell(F64.nan(), 0.0) }
+  scan.settle(0.005)
+  while scan.waiting().point == 1 { _ = scan.tell(F64.nan(), 0.0) }
+  scan.settle(1.0)
+  for _ in 4..6 { scan.settle(0.0) }
+
+  // The lower solution is followed back from the jump, and the failed point converges on it too.
+  for point in reverse 1..4 {
+    while scan.waiting().point != point { expect scan.tell(1.0, 0.0).verdict == :no_better }
+    scan.settle(0.0)
+  }
+
+  expect scan.order()?.point == 0 and not scan.jumps_after(0)
+  scan.settle(0.0)
+}
