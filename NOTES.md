@@ -33,7 +33,7 @@
 - The curve jumps between two neighbors if their energies differ by more than `jump_size` beyond what any slope between those on either side would give. At an end of the curve, the range runs from the slope before last to the slope that twice the curve's bend there would give. Of three points on their own, each slope is compared with the other, and two points are compared with a level line.
 - So a jump that's smaller than the curve's bend nearby isn't seen, and nor are two equal jumps in a row. A coarse grid may show a false one, and so may numbers that overflow. That costs a second approach and stays reported.
 - Second approaches begin only when every point has an answer or has been given up on. Each side of a jump is approached from the other, unless it has already converged from that answer.
-- A new answer replaces the old one only if it's lower by more than 1% of `jump_size`. It's then offered to the next point along, jump or no jump.
+- A new answer replaces the old one only if it's lower by more than 1% of `jump_size`. It's then offered to the next point along, jump or no jump. A failed point that it rescues on the way passes it on in turn.
 
 **Budgets**
 - A round counts when it's ordered. A point's budget covers all of its attempts, rescues and second approaches, and nothing is held back for the later ones.

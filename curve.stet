@@ -11,7 +11,7 @@ pub type Curve {
   pub readonly positions: List<F64>,
   pub readonly jump_size: JumpSize,
   pub readonly answers: List<Answer?>,
-  // For each answer that has replaced a higher one, the side that it came from.
+  // For each lower answer that's being passed along, the side that it came from.
   lowered_from: List<Side?>,
 } where positions.size == answers.size and lowered_from.size == answers.size
 
@@ -55,7 +55,11 @@ pub fn Curve.offer(edit self, point: Size, answer: Answer, from: Side? = none) -
     return false
   }
 
-  if @answers[point] is not none { @lowered_from[point] = from }
+  // A point that's rescued by a lower answer now stands in its way, so it has to pass that on.
+  is_passed_on = from is some(side)
+    and @neighbor(point, side) is some(source)
+    and @was_lowered_from(source, side)
+  if @answers[point] is not none or is_passed_on { @lowered_from[point] = from }
   @answers[point] = answer
   true
 }
@@ -87,7 +91,8 @@ spec fn is_toward(side: Side, point: Int, other: Int) -> Bool {
   if side is :left { other < point } else { other > point }
 }
 
-// Returns true if the point's answer replaced a higher one, in an approach from that side.
+// Returns true if an approach from that side lowered the point's answer, or rescued the point with
+// a lower answer that was on its way past.
 pub fn Curve.was_lowered_from(self, point: Size, side: Side) -> Bool {
   require point < @answers.size
 

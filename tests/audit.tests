@@ -35,7 +35,7 @@ type Books {
   saved: List<Answer?>,
   remedies: List<(Int, Start, Step)> = [],
   solved: List<(Int, Start)> = [],
-  // For each point whose answer has been replaced, the point that the new one started from.
+  // For each point that has a lower answer to pass along, the point that it started from.
   lowered_by: Map<Int, Int> = Map(),
   last: Order? = none,
   is_reviewing: Bool = false,
@@ -55,13 +55,16 @@ fn Books.neighbors(self, point: Int) -> List<SavedAnswer> {
   found
 }
 
+fn Books.is_passed_along(self, from: Int, to: Int) -> Bool {
+  @lowered_by.get(from) is some(source) and (source < from) == (from < to)
+}
+
 // Returns the remedies that NOTES.md still owes a point, in the order that they should come.
 fn Books.owed(self, point: Int) -> List<(Start, Step)> {
   jumps = plain_jumps(@positions, @saved, jump_size)
   var starts = List<Start>()
   for neighbor in @neighbors(point) {
-    is_passed_along = @lowered_by.get(neighbor.point) is some(source)
-      and (source < neighbor.point) == (neighbor.point < point)
+    is_passed_along = @is_passed_along(neighbor.point, point)
     if @saved[point] is none or jumps.has(min(point, neighbor.point)) or is_passed_along {
       starts.push(:neighbor(neighbor))
     }
@@ -192,7 +195,8 @@ fn audit(count: PointCount, point_budget: PointBudget, scan_budget: ScanBudget, 
     expect (verdict == :accepted) == (passes and energy < (earlier?.energy else F64.infinity()))
     if verdict == :accepted {
       books.saved[order.point] = Answer { energy, error, round: order.round }
-      if earlier is not none and order.start is :neighbor(source) {
+      if order.start is :neighbor(source)
+          and (earlier is not none or books.is_passed_along(source.point, order.point)) {
         books.lowered_by[order.point] = source.point
       }
     }
