@@ -214,6 +214,15 @@ test "a slow calculation is judged by the rounds that both budgets still allow" 
   expect trends[3] == expected
 }
 
+test "smaller steps are left alone if they'll reach the tolerance with a round left for the check" {
+  // After the 4 rounds that swing, it takes 176 to reach the tolerance, and 1 for the check.
+  (budget, expected) = each((180, Trend.stalled), (181, Trend.progressing))
+  var scan = scan_of(1, Settings { ..usual, point_budget: budget })
+  _ = scan.oscillate()
+  trends = List.filled_by(4, n => scan.tell(0.0, (0.9).powi(n)).trend)
+  expect trends[3] == expected
+}
+
 test "a breakdown loads the start again, with a smaller step" {
   var scan = scan_of(1)
   expect scan.tell(-1.0, F64.infinity()) == Reply { trend: :broken, verdict: :working }
