@@ -1,0 +1,45 @@
+// Runs calculations whose fate is known from their formulas, and checks that the library does them
+// no harm. It knows nothing of how the library judges them.
+
+import ../nurse { Scan, Settings }
+import ../orders { Step }
+
+type Patience = Int where 4 <= it <= 12
+type Percent = Int where 1 <= it <= 95
+type Digits = Int where 1 <= it <= 7
+type Spare = Int where 0 <= it <= 40
+
+const tolerance = 1e-8
+
+// Breakdowns are the quickest way to a smaller step, at one round each.
+fn scan_at(step: Step, rounds_left: Int, patience: Patience, is_point_budget: Bool) -> Scan {
+  budget = Int(step) + rounds_left
+  (point_budget, scan_budget) = if is_point_budget { (budget, 10_000) } else { (10_000, budget) }
+  settings = Settings { tolerance, jump_size: 0.01, point_budget, scan_budget, patience }
+  var scan = Scan.new([1.0], settings)
+  for round in 1..=Int(step) { _ = scan.report(round, F64.nan(), 0.0) }
+  scan
+}
+
+test "a steady calculation that the budgets can pay for gets no remedy, and is accepted" (
+  step: Step,
+  rate: Percent,
+  digits: Digits,
+  spare: Spare,
+  patience: Patience,
+  is_point_budget: Bool,
+) {
+  // The 1.234 keeps each error clear of a tie with the tolerance.
+  var error = 1.234 * tolerance * (10.0).powi(digits), needed = 1
+  while error * (F64(rate) / 100.0).powi(needed - 1) > tolerance { needed += 1 }
+  check = if step is :full { 0 } else { 1 }
+
+  var scan = scan_at(step, needed + check + spare, patience, is_point_budget)
+  while scan.order() is some(order) {
+    _ = scan.report(order.round, -76.0 + error * error, error)
+    expect scan.order()?.action is none | some(:carry_on | :aids_off)
+    error *= F64(rate) / 100.0
+  }
+
+  expect scan.outcome(0)?.status is some(:accepted(_))
+}
