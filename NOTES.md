@@ -18,14 +18,14 @@
 - It's judged on its last `patience` rounds, counted afresh after each remedy and each check. Until it has had that many, it's progressing.
 - It's progressing if its error, as a geometric mean, has halved from the first half of those rounds to the second. It also is if its energy fell in every round while its error grew twice running.
 - Otherwise it's oscillating if its energy turned at least twice, or rose in every round while its error grew. A change of up to 16 rounding errors (about 4e-15 of the energy) doesn't count.
-- Otherwise it has stalled, unless its present rate would reach the goal in the rounds that both budgets still allow.
+- Otherwise it has stalled, unless its present rate would reach the tolerance in the rounds that both budgets still allow. With smaller steps, that has to leave a round for the check.
 
 **Remedies**
 - A remedy is a step size (1, 1/2, 1/4, 1/8 or 1/16) from a starting answer. A neighbor's answer that has been replaced counts as a new starting answer.
 - Starts are tried in the order left neighbor, right neighbor, fresh guess. A neighbor is the nearest accepted point on that side, however far away.
 - Oscillation gets the next smaller step, going on from where it is. A breakdown gets the next smaller step too, with its start loaded again.
 - A stall at a full step gets an untried start if there is one, and any other stall gets the next smaller step. A start that was left early gets its smaller steps later.
-- Steps of fraction f aim for f/4 of the tolerance before the aid is switched off. It's switched off sooner if the error is within the tolerance and is stuck there, or only one round is left.
+- Steps of fraction f aim for f/4 of the tolerance before the aid is switched off. It's switched off sooner if the error is within the tolerance and is stuck there, is too slow to reach that aim in time, or has only one round left.
 - If the check with the aid off misses the tolerance, the calculation goes on with full steps, and is judged as usual.
 - A point that was given up on is tried again when it gets a new neighbor, or a neighbor gets a new answer.
 

@@ -10,7 +10,7 @@ import ./ledger { Ledger }
 import ./orders { Order }
 import ./remedy
 import ./schedule { Phase }
-import ./trend { Goal, Reading, Trend, Watch }
+import ./trend { Reading, Trend, Watch }
 
 pub data Settings {
   // A point is accepted when its error is at most this.
@@ -207,7 +207,7 @@ export fn Scan.report(edit self, round: Int, energy: F64, error: F64) -> Reply f
   if error < 0.0 { fail :negative_error }
 
   rounds_left = @ledger.rounds_left(order.point)
-  goal = Goal { error: remedy.target_error(order.step, @tolerance), rounds_left }
+  goal = remedy.next_goal(order.step, error, @tolerance, rounds_left)
   var trend = @watch.observe(Reading { energy, error }, goal)
 
   // An aided calculation that can't reach its stricter target may still pass without the aid.
