@@ -223,6 +223,12 @@ test "smaller steps are left alone if they'll reach the tolerance with a round l
   expect trends[3] == expected
 }
 
+test "noise in the energy doesn't make a slow calculation an oscillating one" {
+  var scan = scan_of(1)
+  trends = List.filled_by(4, n => scan.tell(-76.0 + 1e-12 * F64(n % 2), 1e-7 * (0.9).powi(n)).trend)
+  expect trends[3] == :progressing and scan.next_move() == (:carry_on, :full)
+}
+
 test "a breakdown loads the start again, with a smaller step" {
   var scan = scan_of(1)
   expect scan.tell(-1.0, F64.infinity()) == Reply { trend: :broken, verdict: :working }
