@@ -1,6 +1,7 @@
 // Runs calculations whose fate is known from their formulas, and checks that the library does them
 // no harm. It knows nothing of how the library judges them.
 
+import random
 import ../nurse { Scan, Settings }
 import ../orders { Step }
 
@@ -8,6 +9,7 @@ type Patience = Int where 4 <= it <= 12
 type Percent = Int where 1 <= it <= 95
 type Digits = Int where 1 <= it <= 7
 type Spare = Int where 0 <= it <= 40
+type GoodPlaces = Int where 5 <= it <= 17
 
 const tolerance = 1e-8
 
@@ -28,15 +30,23 @@ test "a steady calculation that the budgets can pay for gets no remedy, and is a
   spare: Spare,
   patience: Patience,
   is_point_budget: Bool,
+  good_places: GoodPlaces,
+  is_near_zero: Bool,
+  seed: u64,
 ) {
   // The 1.234 keeps each error clear of a tie with the tolerance.
   var error = 1.234 * tolerance * (10.0).powi(digits), needed = 1
   while error * (F64(rate) / 100.0).powi(needed - 1) > tolerance { needed += 1 }
   check = if step is :full { 0 } else { 1 }
 
+  // It mustn't matter where the energy's zero is, or that its last digits are noise.
+  level = if is_near_zero { 0.0 } else { -76.0 }
+  var rng = random.new(seed)
+
   var scan = scan_at(step, needed + check + spare, patience, is_point_budget)
   while scan.order() is some(order) {
-    _ = scan.report(order.round, -76.0 + error * error, error)
+    noise = rng.float() * (0.1).powi(good_places)
+    _ = scan.report(order.round, level + error * error + noise, error)
     expect scan.order()?.action is none | some(:carry_on | :aids_off)
     error *= F64(rate) / 100.0
   }
