@@ -45,15 +45,16 @@ pub fn find_misplaced(positions: [F64]) -> Size? {
   none
 }
 
+// Returns the largest difference in energy that's put down to noise.
+pub fn Curve.margin(self) -> F64 { @jump_size / 100.0 }
+
 // Keeps the answer if it's the point's first, or clearly lower than the one it has, and returns
 // whether it did. Without the margin, two neighbors could trade rounding errors until their budgets
 // ran out. `from` is the side that the starting answer came from.
 pub fn Curve.offer(edit self, point: Size, answer: Answer, from: Side? = none) -> Bool {
   require point < @answers.size
 
-  if @answers[point] is some(kept) and not kept.energy - answer.energy > @jump_size / 100.0 {
-    return false
-  }
+  if @answers[point] is some(kept) and not kept.energy - answer.energy > @margin() { return false }
 
   // A point that's rescued by a lower answer now stands in its way, so it has to pass that on.
   is_passed_on = from is some(side)

@@ -16,6 +16,7 @@ pub data Settings {
   // A point is accepted when its error is at most this.
   tolerance: F64,
   // The curve jumps where a change in energy is off by more than this from what its slopes suggest.
+  // Keep 1% of it above the noise in your energies.
   jump_size: F64,
   // The most rounds that one point may have, over all of its attempts.
   point_budget: Int,
@@ -111,7 +112,8 @@ export fn Scan.new(positions: [F64], settings: Settings) -> Scan fails BadSetup 
   curve = Curve.new(positions, jump_size)
   var ledger = Ledger.new(positions.size, point_budget, scan_budget)
   if schedule.find_work(curve, ledger, :filling, 0) is some(request) { ledger.grant(request) }
-  Scan { tolerance, curve, ledger, watch: Watch.new(patience), given: proof_only(settings) }
+  watch = Watch.new(patience, curve.margin())
+  Scan { tolerance, curve, ledger, watch, given: proof_only(settings) }
 }
 
 spec fn are_sound(settings: Settings) -> Bool {

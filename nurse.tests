@@ -229,6 +229,13 @@ test "noise in the energy doesn't make a slow calculation an oscillating one" {
   expect trends[3] == :progressing and scan.next_move() == (:carry_on, :full)
 }
 
+test "a calculation that's in time is only disturbed for a swing of over 1% of the jump size" {
+  (swing, expected) = each((0.0001, Trend.progressing), (0.000101, Trend.oscillating))
+  var scan = scan_of(1)
+  trends = List.filled_by(4, n => scan.tell(swing * F64(n % 2), 1e-7 * (0.9).powi(n)).trend)
+  expect trends[3] == expected
+}
+
 test "a breakdown loads the start again, with a smaller step" {
   var scan = scan_of(1)
   expect scan.tell(-1.0, F64.infinity()) == Reply { trend: :broken, verdict: :working }

@@ -14,10 +14,10 @@ pub data Goal { error: F64, rounds_left: Int }
 pub const min_patience = 4
 pub type Patience = Int where it >= min_patience
 
-// The last `patience` readings of a calculation.
-pub type Watch { pub readonly patience: Patience, window: List<Reading> = [] }
+// The last `patience` readings of a calculation. A change in energy of up to `margin` may be noise.
+pub type Watch { pub readonly patience: Patience, margin: F64, window: List<Reading> = [] }
 
-pub fn Watch.new(patience: Patience) -> Watch { Watch { patience } }
+pub fn Watch.new(patience: Patience, margin: F64) -> Watch { Watch { patience, margin } }
 
 // Forgets the readings so far, which say nothing about a new start or a new step size.
 pub fn Watch.reset(edit self) { @window.clear() }
@@ -32,10 +32,10 @@ pub fn Watch.observe(edit self, reading: Reading, goal: Goal) -> Trend {
 
   if @window.size >= @patience { @window.remove(0) }
   @window.push(reading)
-  if @window.size < @patience { :progressing } else { diagnose(@window, goal) }
+  if @window.size < @patience { :progressing } else { diagnose(@window, goal, @margin) }
 }
 
-fn diagnose(window: [Reading], goal: Goal) -> Trend {
+fn diagnose(window: [Reading], goal: Goal, margin: F64) -> Trend {
   require window.size >= min_patience
 
   claim result is :progressing | :oscillating | :stalled
@@ -45,16 +45,20 @@ fn diagnose(window: [Reading], goal: Goal) -> Trend {
   gain = mean_log_error(window[..half]) - mean_log_error(window[window.size - half..])
   if gain >= (2.0).ln() or is_sliding_downhill(window) { return :progressing }
 
+  // A slow calculation is left alone if it will get there in time, unless its energy clearly
+  // swings. Toward the end, the true energy hardly changes and only its noise is left to see.
+  gain_per_round = gain / F64(window.size - half)
+  gain_needed = window[window.size - 1].error.ln() - goal.error.ln()
+  is_in_time = gain_per_round * F64(goal.rounds_left) >= gain_needed
+  if is_in_time and reversals(energy_moves(window, margin)) < 2 { return :progressing }
+
   // Steps that overshoot send the energy up and down, or up and up as the error grows.
   moves = energy_moves(window)
   if reversals(moves) >= 2 or (gain < 0.0 and moves.all(move => move is :up)) {
     return :oscillating
   }
 
-  // A slow calculation is left alone if it will get there in time.
-  gain_per_round = gain / F64(window.size - half)
-  gain_needed = window[window.size - 1].error.ln() - goal.error.ln()
-  if gain_per_round * F64(goal.rounds_left) >= gain_needed { :progressing } else { :stalled }
+  :stalled
 }
 
 fn mean_log_error(readings: [Reading]) -> F64 {
@@ -76,18 +80,18 @@ fn is_sliding_downhill(window: [Reading]) -> Bool {
 
 type Move = up | down | level
 
-fn energy_moves(window: [Reading]) -> List<Move> {
+fn energy_moves(window: [Reading], margin: F64 = 0.0) -> List<Move> {
   var moves = List<Move>()
   for i in 1..window.size {
-    moves.push(energy_move(window[i - 1].energy, window[i].energy))
+    moves.push(energy_move(window[i - 1].energy, window[i].energy, margin))
   }
 
   moves
 }
 
-// A change in the last few bits is only rounding.
-fn energy_move(from: F64, to: F64) -> Move {
-  noise = 16.0 * F64.epsilon() * from.abs()
+// A change in the last few bits is only rounding, whatever the margin.
+fn energy_move(from: F64, to: F64, margin: F64) -> Move {
+  noise = max(16.0 * F64.epsilon() * from.abs(), margin)
   if to - from > noise { :up } else if from - to > noise { :down } else { :level }
 }
 

@@ -2,7 +2,7 @@ const ample = Goal { error: 1e-8, rounds_left: 200 }
 
 // Returns the trend after a full window of eight rounds.
 fn trend_of(energy: fn(Int) -> F64, error: fn(Int) -> F64, goal: Goal = ample) -> Trend {
-  var watch = Watch.new(8), trend = Trend.progressing
+  var watch = Watch.new(8, margin: 0.0), trend = Trend.progressing
   for round in 0..8 {
     expect trend == :progressing
     trend = watch.observe(Reading { energy: energy(round), error: error(round) }, goal)
@@ -54,7 +54,7 @@ test "one bad round doesn't hide progress" {
 }
 
 test "only the latest rounds count, and a reset forgets those too" {
-  var watch = Watch.new(4)
+  var watch = Watch.new(4, margin: 0.0)
   for error in [1.0, 0.1, 0.01, 0.001, 0.001, 0.001] {
     expect watch.observe(Reading { energy: 0.0, error }, ample) == :progressing
   }
@@ -66,7 +66,7 @@ test "only the latest rounds count, and a reset forgets those too" {
 }
 
 test "the goal itself is small enough, but not with an energy that's no number" {
-  var watch = Watch.new(8)
+  var watch = Watch.new(8, margin: 0.0)
   bad = each(F64.nan(), F64.infinity())
   expect watch.observe(Reading { energy: -1.0, error: 1e-8 }, ample) == :settled
   expect watch.observe(Reading { energy: bad, error: 0.0 }, ample) == :broken
@@ -75,7 +75,7 @@ test "the goal itself is small enough, but not with an energy that's no number" 
 
 // Returns the trend of one full window. These tests come at each rule's limit from both sides.
 fn judge(energies: [F64], errors: [F64], goal: Goal = ample) -> Trend {
-  var watch = Watch.new(errors.size), trend = Trend.broken
+  var watch = Watch.new(errors.size, margin: 0.0), trend = Trend.broken
   for round, error in errors {
     trend = watch.observe(Reading { energy: energies[round], error }, goal)
   }
