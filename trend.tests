@@ -29,6 +29,15 @@ test "an energy that climbs as the error grows is oscillation" {
   expect trend_of(n => -76.0 + 1e-4 * (2.25).powi(n), n => 0.01 * (1.5).powi(n)) == :oscillating
 }
 
+test "a real swing is oscillation, though its first round lowers the energy" {
+  // Four hydrogen atoms 6.4 bohr apart, by Hartree-Fock in STO-3G, from the answer at 6.2.
+  energies = [
+    -1.267916, -1.269372, -1.269362, -1.269252, -1.268217, -1.258696, -1.180878, -0.870003,
+  ]
+  errors = [0.01232, 0.01304, 0.03619, 0.1099, 0.3344, 0.981, 2.325, 3.532]
+  expect judge(energies, errors) == :oscillating
+}
+
 test "an error that stays put is a stall, and rounding in the energy isn't a swing" {
   expect trend_of(_ => -76.0, _ => 1e-5) == :stalled
   expect trend_of(n => -76.0 + 3e-14 * F64(n % 2), _ => 1e-5) == :stalled
