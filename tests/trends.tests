@@ -53,3 +53,31 @@ test "a steady calculation that the budgets can pay for gets no remedy, and is a
 
   expect scan.outcome(0)?.status is some(:accepted(_))
 }
+
+type Fading = Int where 0 <= it <= 30
+type Growth = Int where 120 <= it <= 400
+type Smallness = Int where 0 <= it <= 40
+
+// Two variables in a bowl. A full step leaves a fraction of the first, and overshoots the second.
+test "a swing that grows gets smaller steps from the same start, however it begins" (
+  fading: Fading,
+  growth: Growth,
+  smallness: Smallness,
+  patience: Patience,
+) {
+  (soft, stiff) = (1.0 - F64(fading) / 100.0, 1.0 + F64(growth) / 100.0)
+  var x = 0.1, y = 0.1 * (0.8).powi(smallness)
+
+  // The first point is there to give the second another start to turn to.
+  settings = Settings { tolerance, jump_size: 0.01, point_budget: 200, scan_budget: 200, patience }
+  var scan = Scan.new([1.0, 2.0], settings)
+  _ = scan.report(1, -76.0, 0.0)
+
+  while scan.order() is some(order) and order.action is :begin | :carry_on {
+    energy = -76.0 + (soft * x * x + stiff * y * y) / 2.0
+    _ = scan.report(order.round, energy, (soft * x).hypot(stiff * y))
+    (x, y) = (x - soft * x, y - stiff * y)
+  }
+
+  expect scan.order()?.action is some(:smaller_steps)
+}
