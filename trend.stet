@@ -47,18 +47,18 @@ fn diagnose(window: [Reading], goal: Goal, margin: F64) -> Trend {
 
   // A slow calculation is left alone if it will get there in time, unless its energy clearly
   // swings. Toward the end, the true energy hardly changes and only its noise is left to see.
+  error = window[window.size - 1].error
   gain_per_round = gain / F64(window.size - half)
-  gain_needed = window[window.size - 1].error.ln() - goal.error.ln()
+  gain_needed = error.ln() - goal.error.ln()
   is_in_time = gain_per_round * F64(goal.rounds_left) >= gain_needed
   if is_in_time and reversals(energy_moves(window, margin)) < 2 { return :progressing }
 
-  // Steps that overshoot send the energy up and down, or up and up as the error grows.
+  // Steps that overshoot send the energy up and down, or up as the error grows. The energy may fall
+  // at first, while the swing is still small.
   moves = energy_moves(window)
-  if reversals(moves) >= 2 or (gain < 0.0 and moves.all(move => move is :up)) {
-    return :oscillating
-  }
-
-  :stalled
+  has_grown = gain < 0.0 or error > window[window.size - 2].error
+  is_climbing = has_grown and moves.last() is some(:up)
+  if reversals(moves) >= 2 or is_climbing { :oscillating } else { :stalled }
 }
 
 fn mean_log_error(readings: [Reading]) -> F64 {

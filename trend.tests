@@ -113,11 +113,22 @@ test "one turn isn't oscillation, and two are, even with level rounds between th
   expect judge([0.0, 1.0, 1.0, 0.0, 0.0, 1.0], errors) == :oscillating
 }
 
-test "a climb is only oscillation if the energy rises in every round and the error grows" {
+test "a climb is only oscillation if the energy rises in the last round and the error grows" {
   expect judge([0.0, 1.0, 2.0, 3.0], [1.0, 1.0, 1.0, 1.001]) == :oscillating
   expect judge([0.0, 1.0, 2.0, 3.0], [1.0, 1.0, 1.0, each(1.0, 0.999)]) == :stalled
-  expect judge([0.0, 1.0, 1.0, 3.0], [1.0, 2.0, 3.0, 4.0]) == :stalled
+  expect judge([0.0, 1.0, 1.0, 3.0], [1.0, 2.0, 3.0, 4.0]) == :oscillating
+  expect judge([0.0, 1.0, 2.0, each(2.0, 1.0)], [1.0, 2.0, 3.0, 4.0]) == :stalled
   expect judge(List.filled(4, each(-76.0, 0.0)), [1.0, 2.0, 3.0, 4.0]) == :stalled
+}
+
+test "the error of a climb may have grown in the last round, or over the window" {
+  dip = [2.0, 1.0, 0.0, 1.0]
+  expect judge(dip, each([1.0, 1.0, 0.98, 0.99], [1.0, 1.0, 1.02, 1.01])) == :oscillating
+  expect judge(dip, [1.0, 1.0, 0.98, 0.98]) == :stalled
+}
+
+test "one rise doesn't disturb a calculation that's in time" {
+  expect judge([2.0, 1.0, 0.0, 1.0], [1.0, 0.8, 0.6, 0.61]) == :progressing
 }
 
 test "a slide is only progress if the energy falls in every round and the error grows twice running" {
