@@ -61,6 +61,7 @@ For any readings that you report:
 - **Setup.** A scan is refused exactly when its settings or positions break the rules in the header. After that, they never change.
 - **Acceptance.** A point is accepted only for a round that was ordered with a full step, and that reported a finite energy and an error within the tolerance you first gave. Such a round is always accepted if the point has no answer yet.
 - **Aids.** A smaller step of fraction f is followed by a check with the aid off once the energy is finite and the error is down to f/4 of the tolerance, if a round is left. No check is ordered while the error is outside the tolerance.
+- **Trends.** A calculation carries on unchanged exactly when it's called `progressing` and has a round left. It's called `broken` exactly when its energy or error isn't finite, and no round goes on from there. A check only follows a smaller step.
 - **Remedies.** At one point, no step size is ordered as a remedy twice from the same starting answer. Going back to a full step to check an answer isn't a remedy. `smaller_steps` always has a smaller step than the round before, at the same point and from the same start.
 - **Budgets.** The rounds granted never exceed the budget for a point or for the scan. `rounds_granted` and an outcome's `rounds` count exactly the orders that you were given.
 - **Starts.** A restart only names the answer that's now saved for the nearest accepted point on one side.

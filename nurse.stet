@@ -7,7 +7,7 @@ must not panic
 import ./curve { Answer, Curve, Side, are_in_order, find_misplaced }
 import ./jump
 import ./ledger { Ledger }
-import ./orders { Order }
+import ./orders { Order, Step }
 import ./remedy
 import ./schedule { Phase }
 import ./trend { Reading, Trend, Watch }
@@ -152,6 +152,22 @@ export fn Scan.report(edit self, round: Int, energy: F64, error: F64) -> Reply f
       or (error <= @tolerance and rounds_left == 1)
     (if energy.is_finite() and is_ready and rounds_left > 0 { is_checked })
       and (if is_checked { error <= @tolerance })
+  }
+
+  // **Trends.** Progress is never cut off while it has rounds left, and trouble is never let run.
+  // Nothing goes on from a round that broke down.
+  claim if succeeds {
+    (result.trend is :broken) == not (energy.is_finite() and error.is_finite())
+  }
+
+  claim if succeeds and last is some(order) {
+    goes_on = @order() is some(next) and next.action is :carry_on
+    goes_on == (result.trend is :progressing and (old @ledger).rounds_left(order.point) > 0)
+  }
+
+  claim if succeeds and @order() is some(next) {
+    (if result.trend is :broken { next.action.loads_start() })
+      and (if next.action is :aids_off { result.trend is :settled and last?.step != Step.full })
   }
 
   // **Answers.** The accepted round becomes its point's answer, and no other answer changes.
