@@ -1,6 +1,11 @@
 # Notes
 
 ## Open questions
+- **Should a jump be found where it's smaller than the curve's bend?** Today any slope between those on each side is smooth, so that a corner or a steep wall costs no rounds. But near the minimum of a ten-atom hydrogen chain, in steps of 0.2 bohr, a drop of 0.08 hartree goes unseen however small `jump_size` is. So do two equal jumps in a row. Carrying on each side's bend would see the first kind, at the risk of more false jumps. Coarse grids already show some.
+- **Should a calculation that's converging too slowly for its budget have a reason of its own?** Today it's called stalled, gets the remedies, and can end as `no_remedy_left` with rounds unspent, though a larger budget would have been enough. The alternative is a fourth reason, which callers would have to handle.
+- **Should a smaller step also be tried from the start itself?** Today it goes on from where the larger one left off. If that threw the calculation too far out to come back, the point fails, though half steps from the same start might work. Loading the start again would cost the progress made so far, or else more rounds.
+- **Should one attempt be able to spend all of a point's budget?** Today a slow one may, and leave nothing for a rescue or a second approach. So may one that runs away with its energy falling and its error growing, which looks like a slide to a better solution. A limit for each attempt would stop both, and also some that would have finished.
+- **Will a scan have many thousands of points that fail?** The search for neighbors is then quadratic: 16,000 failed points take about 5 s in all. An index of the accepted points would mend that.
 - **Is the lower energy always the better answer?** When a second approach finds another answer, the lower one is kept. A lab that wants to follow one excited state along the scan would need another rule.
 - **Is a smaller step the only temporary aid?** The spec names no other, so the library orders no other. If the C program has aids of its own, such as a level shift, it has to switch them off whenever the step is `full`.
 - **Is one tolerance enough?** It applies to the reported error. A program that also wants the energy to stop changing has to fold that into the error that it reports.

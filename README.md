@@ -50,9 +50,10 @@ int main(void) {
 ```
 - **Save one answer for each point,** and only when the verdict is `accepted`. A second approach that ends in `no_better` mustn't overwrite it.
 - **A `full` step means no aids at all.** Switch off any of your own too, since the library can't see what you really ran.
+- **Report the error of the whole proposed change,** before it's scaled by the step.
 - **Report NaN** if a round breaks down.
-- **Look at the end for failed points and remaining jumps.** A second approach is paid for from the same budgets, so leave room in them.
-- Use a scan from one thread at a time, and drop it once. Running out of memory aborts the process, unless you use the header's `nurse_TRY`.
+- **Look at the end for failed points and remaining jumps.** A second approach is paid for from the same budgets, so leave room in them. Try larger budgets on a failed point even if its reason is `no_remedy_left`, since a calculation that's too slow for them counts as stalled.
+- Use a scan from one thread at a time, and drop it once. Running out of memory aborts the process, unless you use the header's `nurse_TRY`, and then only the scan is lost.
 
 NOTES.md says how calculations are judged, and in what order the remedies come.
 
@@ -66,7 +67,7 @@ For any readings that you report:
 - **Budgets.** The rounds granted never exceed the budget for a point or for the scan. `rounds_granted` and an outcome's `rounds` count exactly the orders that you were given.
 - **Starts.** A restart only names the answer that's now saved for the nearest accepted point on one side.
 - **Answers.** An accepted answer is never lost. It's replaced exactly when a round that could be accepted is lower by more than 1% of `jump_size`.
-- **Stubbornness.** The scan doesn't end while both budgets allow a point another round and it has a remedy left. A point without an answer gets every step size from a fresh guess and from each neighbor's answer. A point beside a jump gets the answer from the other side, with every step size until one converges.
+- **Stubbornness.** The scan doesn't end while both budgets allow a point another round and it has a remedy left. A point without an answer gets every step size from a fresh guess and from each neighbor's answer. A point beside a jump gets the answer from the other side, with every step size until one converges. A smaller step counts as tried even if it went on from where a larger one left off, and not from the start itself.
 - **Jumps.** The library finds exactly the jumps that jump.stet defines, in code that's separate from the search. That definition has the same formula, so three things are proved of it as well. They hold for numbers of ordinary size, and jump.stet gives the ranges.
   - If a curve is level apart from one step, that step is a jump exactly when it's over `jump_size`, even at an end or across failed points.
   - Away from the ends, a change is a jump if it's over `jump_size` beyond what the steeper slope beside it would give, with 0.1% allowed for rounding.
@@ -80,9 +81,9 @@ The proofs are about the Stet source. They stop at the orders and the reports, s
 The only checks at run time are on what you pass in: the settings, the positions, each report, and that an enum's value is one of the header's.
 
 ## What's only tested
-- Telling progress from oscillation and stalling, and switching an aid off early because the error is stuck. Examples come at each limit from both sides.
-- The order of the remedies, passing a lower answer along, and which reason is given when several are true. tests/audit.tests checks the first two on generated scans, against its own books.
+- Telling progress from oscillation and stalling, and switching an aid off early because the error is stuck. Examples come at each limit from both sides, and tests/trends.tests runs generated calculations that converge steadily or swing out.
+- The order of the remedies, passing a lower answer along, and which reason is given when several are true. tests/audit.tests checks the first two on generated scans, against its own books, and tests/two_solutions.tests checks that a lower solution is followed to its end.
 - That the allowance for bending at the ends of a curve is a sensible one. Examples and a plain model, which the audit also uses, check where the jumps are.
-- The C interface, the demo and the example above. The toy molecule's curve is compared with a plain search on some 540 grids, and on one of 100,000 points. No real chemistry program has been tried.
+- The C interface, the demo and the example above. The toy molecule's curve is compared with a plain search on some 540 grids, and on one of 100,000 points. The only real chemistry so far was a trial by hand, with a small Hartree-Fock program for chains of hydrogen atoms.
 
-A smooth curve isn't always the lowest one. If a scan stays on a higher solution from end to end, there's no jump to find.
+A smooth curve isn't always the lowest one. If a scan stays on a higher solution from end to end, there's no jump to find. And `jump_size` isn't the most that can go unseen: where the curve bends sharply, a jump has to be larger than the bend, so use a finer grid there.

@@ -48,7 +48,8 @@ pub type Verdict =
 
 pub data Reply { trend: Trend, verdict: Verdict }
 
-// Why a point was left without an answer.
+// Why a point was left without an answer. A calculation that's too slow for the budgets counts as
+// stalled, so larger ones may help even after `no_remedy_left`.
 pub type Reason = no_remedy_left | point_budget_spent | scan_budget_spent
 
 // Where a point stands. One without an answer is `pending` until the scan is over.
