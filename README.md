@@ -53,7 +53,7 @@ int main(void) {
 - **Report the error of the whole proposed change,** before it's scaled by the step.
 - **Report NaN** if a round breaks down.
 - **Look at the end for failed points and remaining jumps.** A second approach is paid for from the same budgets, so leave room in them. Try larger budgets on a failed point even if its reason is `no_remedy_left`, since a calculation that's too slow for them counts as stalled.
-- Use a scan from one thread at a time, and drop it once. Running out of memory aborts the process, unless you use the header's `nurse_TRY`, and then only the scan is lost.
+- Use a scan from one thread at a time, and drop it once. Running out of memory aborts the process, unless you use the header's `nurse_TRY`, and even then the scan is lost.
 
 NOTES.md says how calculations are judged, and in what order the remedies come.
 
