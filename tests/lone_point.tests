@@ -1,0 +1,74 @@
+// Runs a scan of one point to its end, and checks its remedies and its outcome round by round.
+
+import ../nurse { Outcome, Scan, Settings }
+import ../orders { Action, Order, Step }
+import ../trend { Trend }
+
+const usual = Settings {
+  tolerance: 1e-8,
+  jump_size: 0.01,
+  point_budget: 1000,
+  scan_budget: 1000,
+  patience: 8,
+}
+
+// `changes` has every order after the first that doesn't just carry on. `trends` is by round.
+data Run { changes: List<(Int, Action, Step)>, trends: Map<Int, Trend>, outcome: Outcome }
+
+// `calculate` takes the round's number and the answer x, and returns the energy and the change
+// that's proposed. A fresh guess is 1.
+fn run(calculate: fn(Int, F64) -> (F64, F64), settings: Settings = usual) -> Run {
+  var scan = Scan.new([1.0], settings), x = 0.0
+  var changes = List<(Int, Action, Step)>(), trends = Map<Int, Trend>()
+  while scan.order() is some(Order { round, action, start, step, .. }) {
+    expect start == :fresh_guess
+    if action is not :begin | :carry_on { changes.push((round, action, step)) }
+    if action.loads_start() { x = 1.0 }
+    (energy, change) = calculate(round, x)
+    trends[round] = scan.report(round, energy, change.abs()).trend
+    x += step.fraction() * change
+  }
+
+  Run { changes, trends, outcome: scan.outcome(0) else panic("no such point") }
+}
+
+const only_smaller_steps: List<(Int, Action, Step)> = [
+  (9, :smaller_steps, :half),
+  (17, :smaller_steps, :quarter),
+  (25, :smaller_steps, :eighth),
+  (33, :smaller_steps, :sixteenth),
+]
+
+test "a point that full steps throw too far out is solved by half steps from its start" {
+  result =
+    run((_, x) => if x.abs() <= 10.0 { (x * x, -3.0 * x) } else { (100.0, 50.0 * x / x.abs()) })
+  expect result.trends[8] == :stalled
+  expect result.changes == [(9, :restart, :half), (42, :aids_off, :full)]
+  expect result.outcome.status is :accepted(answer) and answer.round == 42
+}
+
+test "loading the start again sets a new first round" {
+  result = run((round, _) => if round == 1 { (0.0, 1.0) } else { (0.001, 2.0) })
+  expect result.changes[0] == (9, :restart, :half)
+  expect result.changes[1..] == only_smaller_steps[1..]
+  expect result.outcome == Outcome { status: :failed(:no_remedy_left), rounds: 40 }
+}
+
+test "a calculation isn't worse off if its energy hardly rose, or its error is no larger" {
+  later = each((0.00005, 2.0), (0.001, 1.0))
+  expect run((round, _) => if round == 1 { (0.0, 1.0) } else { later }).changes
+    == only_smaller_steps
+}
+
+test "a change of step doesn't set a new first round" {
+  (later, action) = each(((-0.5, 0.95), Action.smaller_steps), ((1.0, 2.0), Action.restart))
+  result = run((round, _) => if round == 1 {
+    (0.0, 1.0)
+  } else if round <= 9 {
+    (-1.0, 0.9)
+  } else {
+    later
+  })
+
+  expect result.changes[..2] == [(9, :smaller_steps, :half), (17, action, :quarter)]
+}
