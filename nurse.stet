@@ -7,6 +7,7 @@ must not panic
 import ./curve { Answer, Curve, Side, are_in_order, find_misplaced }
 import ./jump
 import ./ledger { Ledger }
+import ./logbook { Entry }
 import ./orders { Order, Step }
 import ./remedy
 import ./schedule { Phase }
@@ -68,6 +69,8 @@ pub type Scan {
   cut_short: Size? = none,
   // What the caller gave to `Scan.new`.
   given: ProofOnly<Settings>,
+  // Every round that has been reported.
+  log: ProofOnly<List<Entry>> = proof_only([]),
 }
   claim @curve.answers.size == @ledger.accounts.size
   claim @tolerance.is_finite() and @tolerance > 0.0
@@ -100,6 +103,7 @@ export fn Scan.new(positions: [F64], settings: Settings) -> Scan fails BadSetup 
       and identical(result.curve.positions, positions)
       and result.curve.answers.all(answer => answer is none)
       and result.ledger.accounts.all(account => account.solved_from.is_empty())
+      and result.log.is_empty()
       and result.ledger.history == if result.order() is some(first) { [first] } else { [] }
   }
 
@@ -171,6 +175,12 @@ export fn Scan.report(edit self, round: Int, energy: F64, error: F64) -> Reply f
       and (if next.action is :aids_off { result.trend is :settled and last?.step != Step.full })
   }
 
+  // **Going back.** Smaller steps never go on from a round that's worse off than the first since
+  // the start was loaded.
+  claim if succeeds and @order() is some(next) and next.action is :smaller_steps {
+    not logbook.ends_worse_off(@log, @given.jump_size)
+  }
+
   // **Answers.** The accepted round becomes its point's answer, and no other answer changes.
   claim @curve.answers.size == answers.size
   claim every point, answer in @curve.answers {
@@ -214,6 +224,12 @@ export fn Scan.report(edit self, round: Int, energy: F64, error: F64) -> Reply f
     @ledger.history == old @ledger.history + if @order() is some(next) { [next] } else { [] }
   }
 
+  // The log is exactly the reports that were taken, and what the caller was told of each.
+  claim if succeeds and last is some(order) {
+    entry = Entry { order, reading: Reading { energy, error }, trend: result.trend }
+    identical(@log, old @log + [entry])
+  }
+
   // No report changes the settings or the positions.
   claim identical(@given, old @given) and identical(@curve.positions, old @curve.positions)
 
@@ -227,11 +243,13 @@ export fn Scan.report(edit self, round: Int, energy: F64, error: F64) -> Reply f
 
   rounds_left = @ledger.rounds_left(order.point)
   goal = remedy.next_goal(order.step, error, @tolerance, rounds_left)
-  var trend = @watch.observe(Reading { energy, error }, goal)
+  reading = Reading { energy, error }
+  var trend = @watch.observe(reading, goal)
 
   // An aided calculation that can't reach its stricter target may still pass without the aid.
   is_stuck = trend is :oscillating | :stalled or (trend is :progressing and rounds_left == 1)
   if is_stuck and error <= @tolerance { trend = :settled }
+  @log = proof_only(@log + [Entry { order, reading, trend }])
 
   // Whichever way it settled, the error is within the tolerance.
   prove if trend is :settled { error <= @tolerance }

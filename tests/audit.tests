@@ -38,6 +38,8 @@ type Books {
   // For each point that has a lower answer to pass along, the point that it started from.
   lowered_by: Map<Int, Int> = Map(),
   last: Order? = none,
+  // The energy and error of each round since a start was loaded.
+  readings: List<(F64, F64)> = [],
   is_reviewing: Bool = false,
 }
 
@@ -78,11 +80,24 @@ fn Books.owed(self, point: Int) -> List<(Start, Step)> {
     )
 }
 
+// Returns true if the last round broke down, or is worse off than the first from its start.
+fn Books.has_come_to_harm(self) -> Bool {
+  (first_energy, first_error) = @readings.first() else return false
+  (energy, error) = @readings[@readings.size - 1]
+  not (energy + error).is_finite()
+    or (error > first_error and energy > first_energy + jump_size / 100.0)
+}
+
 // Checks that an order which loads a start is the one that's due, so that no round is wasted.
-fn Books.check_choice(edit self, order: Order, settings: Settings, is_after_breakdown: Bool) {
+fn Books.check_choice(edit self, order: Order, settings: Settings) {
   if not order.action.loads_start() { return }
-  is_reload = is_after_breakdown and @last?.point == order.point and @last?.start == order.start
-  expect is_reload or @owed(order.point).first() == (order.start, order.step)
+  if @has_come_to_harm() and @last?.point == order.point and @last?.start == order.start {
+    untried = Step.all.first_where(step => not @remedies.has((order.point, order.start, step)))
+    expect order.action == :restart and untried == order.step
+  } else {
+    expect @owed(order.point).first() == (order.start, order.step)
+  }
+
   expect (order.action == :begin) == (@rounds[order.point] == 0)
 
   if order.action is :second_approach and not @is_reviewing {
@@ -119,6 +134,7 @@ fn Books.check_order(edit self, order: Order, settings: Settings) {
 
   if order.action is :smaller_steps {
     expect @last is some(last) and order.step.fraction() < last.step.fraction()
+    expect not @has_come_to_harm()
   }
 
   // No second approach comes before every point has had its turn.
@@ -175,10 +191,10 @@ fn audit(count: PointCount, point_budget: PointBudget, scan_budget: ScanBudget, 
     saved: List<Answer?>.filled(count, none),
   }
 
-  var mood = Mood.converge, level = 0.0, age = 0, is_after_breakdown = false
+  var mood = Mood.converge, level = 0.0, age = 0
 
   while scan.order() is some(order) {
-    books.check_choice(order, settings, is_after_breakdown)
+    books.check_choice(order, settings)
     books.check_order(order, settings)
     if order.action is not :carry_on {
       (mood, level, age) = (Mood.all[rng.below(Mood.all.size)], F64(rng.below(4)), rng.below(2))
@@ -186,7 +202,8 @@ fn audit(count: PointCount, point_budget: PointBudget, scan_budget: ScanBudget, 
 
     (energy, error) = reading(mood, level, age)
     age += 1
-    is_after_breakdown = mood == :explode
+    if order.action.loads_start() { books.readings.clear() }
+    books.readings.push((energy, error))
     verdict = scan.report(order.round, energy, error).verdict
 
     passes = order.step == :full and error <= tolerance and energy.is_finite()

@@ -81,3 +81,51 @@ test "a swing that grows gets smaller steps from the same start, however it begi
 
   expect scan.order()?.action is some(:smaller_steps)
 }
+
+type Stiffness = Int where 21 <= it <= 240
+type Rim = Int where 2 <= it <= 1000
+type Origin = fresh_guess | neighbor | second_approach
+
+// Returns a scan that's about to load such a start, and has no other start for that point.
+fn scan_from(origin: Origin, patience: Patience) -> Scan {
+  budget = 10_000
+  var scan = Scan.new(if origin is :fresh_guess { [1.0] } else { [1.0, 2.0] }, Settings {
+    tolerance,
+    jump_size: 0.01,
+    point_budget: budget,
+    scan_budget: budget,
+    patience,
+  })
+
+  if origin is :neighbor {
+    // The first point breaks down at every step size, and then the second can rescue it.
+    for round in 1..=5 { _ = scan.report(round, F64.nan(), 0.0) }
+    _ = scan.report(6, -76.0, 0.0)
+  } else if origin is :second_approach {
+    _ = scan.report(1, -75.0, 0.0)
+    _ = scan.report(2, -76.0, 0.0)
+  }
+
+  scan
+}
+
+// Full steps overshoot this bowl, and nothing comes back from beyond its rim.
+test "a start that small enough steps would solve isn't lost to larger ones" (
+  stiffness: Stiffness,
+  rim: Rim,
+  origin: Origin,
+  patience: Patience,
+) {
+  var scan = scan_from(origin, patience), x = 0.0
+  while scan.order() is some(order) {
+    if order.action.loads_start() { x = 1.0 }
+    within = x.clamp(-F64(rim), F64(rim))
+    change = -F64(stiffness) / 10.0 * within
+    verdict = scan.report(order.round, -76.0 + within * within, change.abs()).verdict
+    if x == within { x += order.step.fraction() * change }
+    if verdict is :accepted { return }
+    expect verdict == :working
+  }
+
+  panic("the point had no rounds")
+}

@@ -1,0 +1,25 @@
+// Looks back over the rounds that have been reported. It's only for claims, and is never built.
+
+import ./orders { Order }
+import ./trend { Reading, Trend }
+
+// One round as the caller saw it: the order, what was reported, and what that was called.
+pub data Entry { order: Order, reading: Reading, trend: Trend }
+
+pub spec fn first_since_load(log: [Entry]) -> Reading? {
+  latest = try log.last()
+  if latest.order.action.loads_start() {
+    latest.reading
+  } else {
+    first_since_load(log[..log.size - 1])
+  }
+}
+
+// The latest round has a larger error than the first one since a start was loaded, and an energy
+// that's higher by over 1% of the jump size.
+pub spec fn ends_worse_off(log: [Entry], jump_size: F64) -> Bool {
+  log.last() is some(latest)
+    and first_since_load(log) is some(first)
+    and latest.reading.error > first.error
+    and latest.reading.energy - first.energy > jump_size / 100.0
+}
