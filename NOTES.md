@@ -3,7 +3,6 @@
 ## Open questions
 - **Should a jump be found where it's smaller than the curve's bend?** Today any slope between those on each side is smooth, so that a corner or a steep wall costs no rounds. But near the minimum of a ten-atom hydrogen chain, in steps of 0.2 bohr, a drop of 0.08 hartree goes unseen however small `jump_size` is. So do two equal jumps in a row. Carrying on each side's bend would see the first kind, at the risk of more false jumps. Coarse grids already show some.
 - **Should a calculation that's converging too slowly for its budget have a reason of its own?** Today it's called stalled, gets the remedies, and can end as `no_remedy_left` with rounds unspent, though a larger budget would have been enough. The alternative is a fourth reason, which callers would have to handle.
-- **Should a smaller step also be tried from the start itself?** Today it goes on from where the larger one left off. If that threw the calculation too far out to come back, the point fails, though half steps from the same start might work. Loading the start again would cost the progress made so far, or else more rounds.
 - **Should one attempt be able to spend all of a point's budget?** Today a slow one may, and leave nothing for a rescue or a second approach. So may one that runs away with its energy falling and its error growing, which looks like a slide to a better solution. A limit for each attempt would stop both, and also some that would have finished.
 - **Will a scan have many thousands of points that fail?** The search for neighbors is then quadratic: 16,000 failed points take about 5 s in all. An index of the accepted points would mend that.
 - **Is the lower energy always the better answer?** When a second approach finds another answer, the lower one is kept. A lab that wants to follow one excited state along the scan would need another rule.
@@ -12,11 +11,12 @@
 
 ## Rules that must always hold
 1. A point is accepted only after it meets the original tolerance with temporary aids switched off.
-2. At one point, the same remedy is never tried twice from the same starting answer.
+2. At one point, the same remedy is never tried twice from the same starting answer, whether or not the start is loaded again.
 3. The rounds granted never exceed the budget for a point, or the budget for the whole scan.
 4. A restart only asks for an answer that I have: the one that's now saved for the nearest successful shape on that side.
 5. An accepted answer is never lost, and is only replaced by one of lower energy.
 6. While there are rounds to pay for it, no failed point is left with a neighbor's answer untried, and no jump is left without an approach from the other side.
+7. `smaller_steps` is never ordered to go on from a round that's worse off than the first round since its start was loaded. `carry_on` may be.
 
 ## Other rules
 **Judging a calculation**
@@ -29,8 +29,10 @@
 **Remedies**
 - A remedy is a step size (1, 1/2, 1/4, 1/8 or 1/16) from a starting answer. A neighbor's answer that has been replaced counts as a new starting answer.
 - Starts are tried in the order left neighbor, right neighbor, fresh guess. A neighbor is the nearest accepted point on that side, however far away.
-- Oscillation gets the next smaller step, going on from where it is. A breakdown gets the next smaller step too, with its start loaded again.
+- Oscillation and a breakdown get the next smaller step.
 - A stall at a full step gets an untried start if there is one, and any other stall gets the next smaller step. A start that was left early gets its smaller steps later.
+- The next smaller step goes on from where the calculation is, as `smaller_steps`, unless it has broken down or is worse off. Then it's a `restart` from the same start, even in a second approach.
+- A calculation is worse off if its latest round has a larger error than the first round since its start was last loaded, and an energy that's higher by more than 1% of `jump_size`. A change of step or a check with the aid off sets no new first round.
 - Steps of fraction f aim for f/4 of the tolerance before the aid is switched off. It's switched off sooner if the error is within the tolerance and is stuck there, is too slow to reach that aim in time, or has only one round left.
 - If the check with the aid off misses the tolerance, the calculation goes on with full steps, and is judged as usual.
 - A point that was given up on is tried again when it gets a new neighbor, or a neighbor gets a new answer.

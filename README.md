@@ -1,5 +1,5 @@
 # Stubborn Calculation Nurse
-A library for C programs that calculate a molecule's energy along a chain of shapes. Your program does the mathematics, and reports each round's energy and remaining error. The library recognizes progress, oscillation and stalling, and says whether to carry on, take smaller steps, restart from a neighbor's answer or give up. Where the finished curve jumps, it orders a second approach from the other side, and keeps the lower answer.
+A library for C programs that calculate a molecule's energy along a chain of shapes. Your program does the mathematics, and reports each round's energy and remaining error. The library recognizes progress, oscillation and stalling, and says whether to carry on, take smaller steps, go back to its start, restart from a neighbor's answer or give up. Where the finished curve jumps, it orders a second approach from the other side, and keeps the lower answer.
 
 ## Building it
 This builds the library and runs the demo, which scans a toy molecule that oscillates at short bonds and has two solutions at long ones.
@@ -63,11 +63,12 @@ For any readings that you report:
 - **Acceptance.** A point is accepted only for a round that was ordered with a full step, and that reported a finite energy and an error within the tolerance you first gave. Such a round is always accepted if the point has no answer yet.
 - **Aids.** A smaller step of fraction f is followed by a check with the aid off once the energy is finite and the error is down to f/4 of the tolerance, if a round is left. No check is ordered while the error is outside the tolerance.
 - **Trends.** A calculation carries on unchanged exactly when it's called `progressing` and has a round left. It's called `broken` exactly when its energy or error isn't finite, and no round goes on from there. A check only follows a smaller step.
-- **Remedies.** At one point, no step size is ordered as a remedy twice from the same starting answer. Going back to a full step to check an answer isn't a remedy. `smaller_steps` always has a smaller step than the round before, at the same point and from the same start.
+- **Remedies.** At one point, no step size is ordered as a remedy twice from the same starting answer, whether or not that's loaded again. Going back to a full step to check an answer isn't a remedy. `smaller_steps` always has a smaller step than the round before, at the same point and from the same start.
+- **Going back.** `smaller_steps` never goes on from a round that's worse off than the first since its start was loaded, which means a larger error and an energy that's higher by more than 1% of `jump_size`. A point that's still `working` only has the same start loaded again after such a round or a breakdown, and that's always a `restart`.
 - **Budgets.** The rounds granted never exceed the budget for a point or for the scan. `rounds_granted` and an outcome's `rounds` count exactly the orders that you were given.
 - **Starts.** A restart only names the answer that's now saved for the nearest accepted point on one side.
 - **Answers.** An accepted answer is never lost. It's replaced exactly when a round that could be accepted is lower by more than 1% of `jump_size`.
-- **Stubbornness.** The scan doesn't end while both budgets allow a point another round and it has a remedy left. A point without an answer gets every step size from a fresh guess and from each neighbor's answer. A point beside a jump gets the answer from the other side, with every step size until one converges. A smaller step counts as tried even if it went on from where a larger one left off, and not from the start itself.
+- **Stubbornness.** The scan doesn't end while both budgets allow a point another round and it has a remedy left. A point without an answer gets every step size from a fresh guess and from each neighbor's answer. A point beside a jump gets the answer from the other side, with every step size until one converges. A smaller step counts as tried even if it went on from where a larger one left off, as it does unless the calculation broke down or was worse off.
 - **Jumps.** The library finds exactly the jumps that jump.stet defines, in code that's separate from the search. That definition has the same formula, so three things are proved of it as well. They hold for numbers of ordinary size, and jump.stet gives the ranges.
   - If a curve is level apart from one step, that step is a jump exactly when it's over `jump_size`, even at an end or across failed points.
   - Away from the ends, a change is a jump if it's over `jump_size` beyond what the steeper slope beside it would give, with 0.1% allowed for rounding.
@@ -81,7 +82,7 @@ The proofs are about the Stet source. They stop at the orders and the reports, s
 The only checks at run time are on what you pass in: the settings, the positions, each report, and that an enum's value is one of the header's.
 
 ## What's only tested
-- Telling progress from oscillation and stalling, and switching an aid off early because the error is stuck. Examples come at each limit from both sides, and tests/trends.tests runs generated calculations that converge steadily or swing out.
+- Telling progress from oscillation and stalling, and switching an aid off early because the error is stuck. Examples come at each limit from both sides, and tests/trends.tests runs generated calculations that converge steadily, swing out or get trapped.
 - The order of the remedies, passing a lower answer along, and which reason is given when several are true. tests/audit.tests checks the first two on generated scans, against its own books, and tests/two_solutions.tests checks that a lower solution is followed to its end.
 - That the allowance for bending at the ends of a curve is a sensible one. Examples and a plain model, which the audit also uses, check where the jumps are.
 - The C interface, the demo and the example above. The toy molecule's curve is compared with a plain search on some 540 grids, and on one of 100,000 points. The only real chemistry so far was a trial by hand, with a small Hartree-Fock program for chains of hydrogen atoms.

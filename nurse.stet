@@ -64,6 +64,8 @@ pub type Scan {
   curve: Curve,
   ledger: Ledger,
   watch: Watch,
+  // The first round since a start was last loaded.
+  first_reading: Reading? = none,
   phase: Phase = :filling,
   // The latest point that ran out of rounds while its calculation was going well.
   cut_short: Size? = none,
@@ -77,6 +79,7 @@ pub type Scan {
   claim if @cut_short is some(point) {
     point < @ledger.accounts.size and @ledger.rounds_left(point) == 0
   }
+  claim identical(@first_reading, logbook.first_since_load(@log))
   // **Real starts.** An order only names the answer that's now saved for another point, with
   // no accepted point in between.
   claim if @ledger.current is some(order) { schedule.is_real(order.start, @curve, order.point) }
@@ -176,9 +179,16 @@ export fn Scan.report(edit self, round: Int, energy: F64, error: F64) -> Reply f
   }
 
   // **Going back.** Smaller steps never go on from a round that's worse off than the first since
-  // the start was loaded.
+  // the start was loaded. Short of a breakdown, that's the only reason to load it again at once.
   claim if succeeds and @order() is some(next) and next.action is :smaller_steps {
     not logbook.ends_worse_off(@log, @given.jump_size)
+  }
+
+  claim if succeeds and result.verdict is :working and @order() is some(next) {
+    if next.action.loads_start() and last?.start == next.start {
+      next.action is :restart
+        and (result.trend is :broken or logbook.ends_worse_off(@log, @given.jump_size))
+    }
   }
 
   // **Answers.** The accepted round becomes its point's answer, and no other answer changes.
@@ -244,6 +254,7 @@ export fn Scan.report(edit self, round: Int, energy: F64, error: F64) -> Reply f
   rounds_left = @ledger.rounds_left(order.point)
   goal = remedy.next_goal(order.step, error, @tolerance, rounds_left)
   reading = Reading { energy, error }
+  if order.action.loads_start() { @first_reading = reading }
   var trend = @watch.observe(reading, goal)
 
   // An aided calculation that can't reach its stricter target may still pass without the aid.
@@ -262,7 +273,11 @@ export fn Scan.report(edit self, round: Int, energy: F64, error: F64) -> Reply f
   }
 
   account = @ledger.accounts[order.point]
-  if rounds_left > 0 and remedy.follow_up(order, trend, account, @curve) is some(next) {
+  is_worse_off = @first_reading is some(first) and reading.is_worse_than(first, @curve.margin())
+  prove identical(@first_reading, logbook.first_since_load(@log))
+  prove is_worse_off == logbook.ends_worse_off(@log, @given.jump_size)
+  if rounds_left > 0
+      and remedy.follow_up(order, trend, is_worse_off, account, @curve) is some(next) {
     if next.action is not :carry_on { @watch.reset() }
     @ledger.grant(next)
     return Reply { trend, verdict: :working }

@@ -242,6 +242,29 @@ test "a breakdown loads the start again, with a smaller step" {
   expect scan.next_move() == (:restart, :half)
 }
 
+test "being worse off takes a larger error, and an energy that's higher by over 1% of the jump size" {
+  larger = (0.5).nextafter(1.0)
+  (energy, error, action) = each(
+    (0.000101, larger, orders.Action.restart),
+    (0.0001, larger, orders.Action.smaller_steps),
+    (0.000101, 0.5, orders.Action.smaller_steps),
+    (-1.0, 9.0, orders.Action.smaller_steps),
+  )
+  var scan = scan_of(1)
+  _ = scan.tell(0.0, 0.5)
+  for _ in 0..3 { _ = scan.tell(energy, error) }
+  expect scan.next_move() == (action, :half)
+}
+
+test "a check with the aid off doesn't set a new first round, even if the first one settled" {
+  var scan = scan_of(1)
+  _ = scan.tell(F64.nan(), 0.0)
+  _ = scan.tell(-1.0, 0.0)
+  expect scan.next_move() == (:aids_off, :full)
+  expect scan.stall().trend == :stalled
+  expect scan.next_move() == (:restart, :quarter)
+}
+
 fn Scan.settle(edit self, energy: F64 = 0.0) { expect @tell(energy, 0.0).verdict == :accepted }
 
 fn Scan.next_start(self) -> (Int, orders.Action, orders.Start) {

@@ -27,7 +27,7 @@ pub type Action =
   | carry_on         // Go on from the last round.
   | smaller_steps    // Go on from the last round, with a smaller step.
   | aids_off         // Go on from the last round with a full step, to see whether the answer holds.
-  | restart          // Load the start, since earlier attempts at this point have failed.
+  | restart          // Load the start, even if it's the last round's, since an attempt has failed.
   | second_approach  // Load the start, which is from the other side of a jump.
 
 // Returns true if the round begins by loading the order's start, and false if it goes on from where

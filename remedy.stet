@@ -26,8 +26,15 @@ pub fn next_goal(step: Step, error: F64, tolerance: F64, rounds_left: Int) -> Go
   }
 }
 
-// Returns the point's next round, or none if nothing is left to try.
-pub fn follow_up(last: Order, trend: Trend, account: Account, curve: Curve) -> Request? {
+// Returns the point's next round, or none if nothing is left to try. `is_worse_off` compares the
+// last round with the first one since its start was loaded.
+pub fn follow_up(
+  last: Order,
+  trend: Trend,
+  is_worse_off: Bool,
+  account: Account,
+  curve: Curve,
+) -> Request? {
   require last.point < curve.answers.size
 
   same = Request { point: last.point, action: :carry_on, start: last.start, step: last.step }
@@ -42,8 +49,10 @@ pub fn follow_up(last: Order, trend: Trend, account: Account, curve: Curve) -> R
     if restart(last.point, account, curve) is some(other) and other.step is :full { return other }
   }
 
-  // After a breakdown there's nothing sound to go on from, so the same start is loaded again.
-  Request { ..same, action: if trend is :broken { :restart } else { :smaller_steps }, step }
+  // A breakdown leaves nothing sound to go on from, and a harmful swing may end where no step leads
+  // back. So after either, the same start is loaded again.
+  is_harmed = trend is :broken or is_worse_off
+  Request { ..same, action: if is_harmed { :restart } else { :smaller_steps }, step }
 }
 
 fn restart(point: Size, account: Account, curve: Curve) -> Request? {

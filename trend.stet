@@ -3,6 +3,12 @@
 // What one round of refinement came to.
 pub data Reading { energy: F64, error: F64 }
 
+// Either sign alone can be harmless: the error grows on the way down to a better solution, and the
+// energy may rise on the way to the nearest one.
+pub fn Reading.is_worse_than(self, other: Reading, margin: F64) -> Bool {
+  @error > other.error and @energy - other.energy > margin
+}
+
 // How a calculation is going. It's `settled` once its error is small enough, and `broken` if its
 // energy or its error isn't a finite number.
 pub type Trend = settled | progressing | oscillating | stalled | broken

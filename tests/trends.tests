@@ -4,6 +4,7 @@
 import random
 import ../nurse { Scan, Settings }
 import ../orders { Step }
+import ../trend { Reading }
 
 type Patience = Int where 4 <= it <= 12
 type Percent = Int where 1 <= it <= 95
@@ -73,13 +74,22 @@ test "a swing that grows gets smaller steps from the same start, however it begi
   var scan = Scan.new([1.0, 2.0], settings)
   _ = scan.report(1, -76.0, 0.0)
 
+  start = scan.order()?.start
+  var readings = List<Reading>()
   while scan.order() is some(order) and order.action is :begin | :carry_on {
     energy = -76.0 + (soft * x * x + stiff * y * y) / 2.0
-    _ = scan.report(order.round, energy, (soft * x).hypot(stiff * y))
+    error = (soft * x).hypot(stiff * y)
+    _ = scan.report(order.round, energy, error)
+    readings.push(Reading { energy, error })
     (x, y) = (x - soft * x, y - stiff * y)
   }
 
-  expect scan.order()?.action is some(:smaller_steps)
+  next = scan.order() else panic("the scan is over")
+  expect next.start == start and next.step == :half
+
+  (first, last) = (readings[0], readings[readings.size - 1])
+  is_worse_off = last.error > first.error and last.energy - first.energy > 0.0001
+  expect next.action == if is_worse_off { :restart } else { :smaller_steps }
 }
 
 type Stiffness = Int where 21 <= it <= 240

@@ -21,8 +21,10 @@ static void print_remedy(nurse_Order order, nurse_Trend last_trend) {
     printf("%s, so taking steps of %g\n", trends[last_trend], nurse_Step_fraction(order.step));
   } else {
     printf("%s from ", order.action == nurse_Action_restart ? "restarting" : "second approach");
-    if (order.start.kind == nurse_Start_fresh_guess) puts("a fresh guess");
-    else printf("point %" PRId64 "\n", order.start.neighbor.point);
+    if (order.start.kind == nurse_Start_fresh_guess) printf("a fresh guess");
+    else printf("point %" PRId64, order.start.neighbor.point);
+    if (order.step != nurse_Step_full) printf(", with steps of %g", nurse_Step_fraction(order.step));
+    putchar('\n');
   }
 }
 
