@@ -72,3 +72,40 @@ test "a change of step doesn't set a new first round" {
 
   expect result.changes[..2] == [(9, :smaller_steps, :half), (17, action, :quarter)]
 }
+
+const tight = Settings { ..usual, point_budget: 200 }
+
+// The error falls by 5% in every round with a full step.
+fn creep(_round: Int, x: F64) -> (F64, F64) { (x * x, -0.05 * x) }
+
+fn Run.reason(self) -> Str? {
+  :failed(reason) = @outcome.status else return none
+  reason.name
+}
+
+test "a point that only needs more rounds is too slow" {
+  result = run(creep, tight)
+  expect result.changes == only_smaller_steps
+  expect result.reason() == "too_slow" and result.outcome.rounds == 40
+
+  status = run(creep, Settings { ..usual, point_budget: 400 }).outcome.status
+  expect status is :accepted(answer) and answer.round == 302
+}
+
+test "a slow point that has spent a budget blames that budget" {
+  expect run(creep, Settings { ..usual, point_budget: 40 }).outcome.status
+    == :failed(:point_budget_spent)
+  expect run(creep, Settings { ..tight, scan_budget: 30 }).outcome.status
+    == :failed(:scan_budget_spent)
+}
+
+test "a point is too slow even if only its first calculation was" {
+  result = run((round, x) => if round <= 8 { creep(round, x) } else { (0.0, 0.03) }, tight)
+  expect result.reason() == "too_slow" and result.outcome.rounds == 40
+}
+
+test "a point isn't too slow if its error never fell in all the rounds that it was judged on" {
+  errors = [1.0, 0.99, 0.98, 0.98, 0.97, 0.96, 0.95]
+  result = run((round, _) => (0.0, errors.get(round - 1) else 0.94), tight)
+  expect result.outcome == Outcome { status: :failed(:no_remedy_left), rounds: 40 }
+}
