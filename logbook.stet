@@ -23,3 +23,17 @@ pub spec fn ends_worse_off(log: [Entry], jump_size: F64) -> Bool {
     and latest.reading.error > first.error
     and latest.reading.energy - first.energy > jump_size / 100.0
 }
+
+// At some time, the point was called stalled while its error was falling.
+pub spec fn was_too_slow(log: [Entry], point: Int, patience: Int) -> Bool {
+  latest = log.last() else return false
+  (latest.order.point == point and latest.trend is :stalled and ends_falling(log, patience))
+    or was_too_slow(log[..log.size - 1], point, patience)
+}
+
+// Each of the last `count` rounds, apart from their first, has a smaller error than the one before.
+pub spec fn ends_falling(log: [Entry], count: Int) -> Bool {
+  every i in 1..log.size {
+    if i > log.size - count { log[i].reading.error < log[i - 1].reading.error }
+  }
+}

@@ -318,6 +318,11 @@ export fn Scan.outcome(self, point: Int) -> Outcome? {
     }
   }
 
+  // A point isn't called hopeless if it was ever called stalled while its error was falling.
+  claim if result?.status is some(:failed(:no_remedy_left)) {
+    not logbook.was_too_slow(@log, point, @given.patience)
+  }
+
   account = try @ledger.accounts.get(point)
   rounds = account.rounds
   if @curve.answers[point] is some(answer) { return Outcome { status: :accepted(answer), rounds } }

@@ -3,7 +3,7 @@
 
 import random
 import ../curve { Answer }
-import ../nurse { Scan, Settings }
+import ../nurse { Reply, Scan, Settings }
 import ../orders { Order, SavedAnswer, Start, Step }
 import ./plain_jumps { plain_jumps }
 
@@ -17,7 +17,7 @@ type PointBudget = Int where 0 <= it <= 80
 type ScanBudget = Int where 0 <= it <= 400
 
 // How a made-up calculation behaves until its next remedy.
-type Mood = converge | hover | swing | stick | explode
+type Mood = converge | hover | swing | stick | creep | explode
 
 fn reading(mood: Mood, level: F64, age: Int) -> (F64, F64) {
   match mood {
@@ -25,6 +25,7 @@ fn reading(mood: Mood, level: F64, age: Int) -> (F64, F64) {
     :hover => (level, tolerance * if age % 3 == 2 { 1.0 } else { 1.01 })
     :swing => (level + F64(age % 2), 0.5)
     :stick => (level, 0.5)
+    :creep => (level, (0.99).powi(age))
     :explode => if age % 2 == 0 { (F64.nan(), 0.0) } else { (level, F64.infinity()) }
   }
 }
@@ -40,6 +41,8 @@ type Books {
   last: Order? = none,
   // The energy and error of each round since a start was loaded.
   readings: List<(F64, F64)> = [],
+  // The points that were called stalled while their errors were falling.
+  slow: Set<Int> = Set(),
   is_reviewing: Bool = false,
 }
 
@@ -156,7 +159,10 @@ fn Books.check_ending(self, scan: Scan, settings: Settings) {
 
     if @rounds[point] == settings.point_budget or @rounds.sum() == settings.scan_budget { continue }
 
-    expect answer is not none or outcome.status == :failed(:no_remedy_left)
+    if outcome.status is :failed(reason) {
+      expect reason.name == if @slow.has(point) { "too_slow" } else { "no_remedy_left" }
+    }
+
     expect @owed(point).is_empty()
     for neighbor in @neighbors(point) {
       if answer is none or jumps.has(min(point, neighbor.point)) {
@@ -204,7 +210,12 @@ fn audit(count: PointCount, point_budget: PointBudget, scan_budget: ScanBudget, 
     age += 1
     if order.action.loads_start() { books.readings.clear() }
     books.readings.push((energy, error))
-    verdict = scan.report(order.round, energy, error).verdict
+    Reply { trend, verdict } = scan.report(order.round, energy, error)
+    if trend == :stalled {
+      errors = books.readings.last_items(settings.patience).map(pair => pair.1)
+      is_falling = every i in 1..errors.size { errors[i] < errors[i - 1] }
+      if is_falling { books.slow.add(order.point) }
+    }
 
     passes = order.step == :full and error <= tolerance and energy.is_finite()
     if passes { books.solved.push((order.point, order.start)) }

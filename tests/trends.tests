@@ -55,6 +55,24 @@ test "a steady calculation that the budgets can pay for gets no remedy, and is a
   expect scan.outcome(0)?.status is some(:accepted(_))
 }
 
+type SlowPercent = Int where 85 <= it <= 99
+type Budget = Int where 0 <= it <= 400
+
+test "a steady calculation isn't called hopeless, however small its budget is" (
+  rate: SlowPercent,
+  budget: Budget,
+  patience: Patience,
+  is_point_budget: Bool,
+) {
+  var scan = scan_at(:full, budget, patience, is_point_budget), error = 1.0
+  while scan.order() is some(order) {
+    _ = scan.report(order.round, -76.0 + error * error, error)
+    error *= 1.0 - order.step.fraction() * (1.0 - F64(rate) / 100.0)
+  }
+
+  expect scan.outcome(0)?.status is not some(:failed(:no_remedy_left))
+}
+
 type Fading = Int where 0 <= it <= 30
 type Growth = Int where 120 <= it <= 400
 type Smallness = Int where 0 <= it <= 40
