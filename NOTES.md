@@ -2,7 +2,6 @@
 
 ## Open questions
 - **Should a jump be found where it's smaller than the curve's bend?** Today any slope between those on each side is smooth, so that a corner or a steep wall costs no rounds. But near the minimum of a ten-atom hydrogen chain, in steps of 0.2 bohr, a drop of 0.08 hartree goes unseen however small `jump_size` is. So do two equal jumps in a row. Carrying on each side's bend would see the first kind, at the risk of more false jumps. Coarse grids already show some.
-- **Should a calculation that's converging too slowly for its budget have a reason of its own?** Today it's called stalled, gets the remedies, and can end as `no_remedy_left` with rounds unspent, though a larger budget would have been enough. The alternative is a fourth reason, which callers would have to handle.
 - **Should one attempt be able to spend all of a point's budget?** Today a slow one may, and leave nothing for a rescue or a second approach. So may one that runs away with its energy falling and its error growing, which looks like a slide to a better solution. A limit for each attempt would stop both, and also some that would have finished.
 - **Will a scan have many thousands of points that fail?** The search for neighbors is then quadratic: 16,000 failed points take about 5 s in all. An index of the accepted points would mend that.
 - **Is the lower energy always the better answer?** When a second approach finds another answer, the lower one is kept. A lab that wants to follow one excited state along the scan would need another rule.
@@ -17,6 +16,7 @@
 5. An accepted answer is never lost, and is only replaced by one of lower energy.
 6. While there are rounds to pay for it, no failed point is left with a neighbor's answer untried, and no jump is left without an approach from the other side.
 7. `smaller_steps` is never ordered to go on from a round that's worse off than the first round since its start was loaded. `carry_on` may be.
+8. A point that fails as `no_remedy_left` was never called stalled while its error was falling in every round that it was judged on.
 
 ## Other rules
 **Judging a calculation**
@@ -46,4 +46,5 @@
 **Budgets**
 - A round counts when it's ordered. A point's budget covers all of its attempts, rescues and second approaches, and nothing is held back for the later ones.
 - A failed point's reason is its own budget if it used all of that. Otherwise it's the scan's budget if it had a remedy left, or if its last one was still working when the rounds ran out.
+- Otherwise it's `too_slow` if any of its calculations, at any time, was called stalled while each of the `patience` rounds that it was judged on, apart from the first, had a smaller error than the one before. If none was, it's `no_remedy_left`. Being too slow changes no order.
 - Points are taken in order, so if the scan's budget is too small, the last ones get no rounds.

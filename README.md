@@ -52,7 +52,8 @@ int main(void) {
 - **A `full` step means no aids at all.** Switch off any of your own too, since the library can't see what you really ran.
 - **Report the error of the whole proposed change,** before it's scaled by the step.
 - **Report NaN** if a round breaks down.
-- **Look at the end for failed points and remaining jumps.** A second approach is paid for from the same budgets, so leave room in them. Try larger budgets on a failed point even if its reason is `no_remedy_left`, since a calculation that's too slow for them counts as stalled.
+- **Look at the end for failed points and remaining jumps.** A second approach is paid for from the same budgets, so leave room in them.
+- **Try larger budgets on a point that fails as `too_slow`.** It has had every remedy, but one of its calculations was called stalled while its error was still falling in every round. That's a hint and no promise, since an error can also level off. A slow calculation whose error falls unevenly can still end as `no_remedy_left`.
 - Use a scan from one thread at a time, and drop it once. Running out of memory aborts the process, unless you use the header's `nurse_TRY`, and even then the scan is lost.
 
 NOTES.md says how calculations are judged, and in what order the remedies come.
@@ -73,7 +74,7 @@ For any readings that you report:
   - If a curve is level apart from one step, that step is a jump exactly when it's over `jump_size`, even at an end or across failed points.
   - Away from the ends, a change is a jump if it's over `jump_size` beyond what the steeper slope beside it would give, with 0.1% allowed for rounding.
   - Away from the ends, a slope that's between those on each side is never a jump.
-- **Verdicts and reasons.** `working` is followed by an order for the same point, `no_better` leaves a point with its answer, and `gave_up` is only said of one with none. A point only fails once the scan is over. The budget that it blames is really spent, and `no_remedy_left` means that every remedy was ordered.
+- **Verdicts and reasons.** `working` is followed by an order for the same point, `no_better` leaves a point with its answer, and `gave_up` is only said of one with none. A point only fails once the scan is over. The budget that it blames is really spent, and both `no_remedy_left` and `too_slow` mean that every remedy was ordered. Of those two, it's `too_slow` exactly when the point was at some time called `stalled` while its error fell through all of the last `patience` rounds.
 - **Mistakes.** A report is refused only if it's for the wrong round or has a negative error, and then it changes nothing.
 - **Panics.** No call panics, given values of the header's types and enough memory.
 

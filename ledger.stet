@@ -11,7 +11,13 @@ pub data Request { point: Size, action: Action, start: Start, step: Step }
 pub data Attempt { start: Start, step: Step }
 
 // What a point has had. `solved_from` has the starts that have led to an answer, kept or not.
-pub data Account { rounds: Int, attempts: List<Attempt>, solved_from: List<Start> = [] }
+pub data Account {
+  rounds: Int,
+  attempts: List<Attempt>,
+  solved_from: List<Start> = [],
+  // One of its calculations was called stalled while its error was still falling.
+  was_too_slow: Bool = false,
+}
 
 pub type Ledger {
   pub readonly point_budget: Budget,
@@ -141,6 +147,12 @@ pub fn Ledger.note_solved(edit self, point: Size, start: Start) {
   require point < @accounts.size
 
   @accounts[point].solved_from.push(start)
+}
+
+pub fn Ledger.note_too_slow(edit self, point: Size) {
+  require point < @accounts.size
+
+  @accounts[point].was_too_slow = true
 }
 
 // Leaves no order waiting.

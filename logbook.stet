@@ -37,3 +37,9 @@ pub spec fn ends_falling(log: [Entry], count: Int) -> Bool {
     if i > log.size - count { log[i].reading.error < log[i - 1].reading.error }
   }
 }
+
+pub spec fn ends_with(log: [Entry], readings: [Reading]) -> Bool {
+  readings.size <= log.size and every i, reading in readings {
+    identical(reading, log[log.size - readings.size + i].reading)
+  }
+}

@@ -49,9 +49,16 @@ pub type Verdict =
 
 pub data Reply { trend: Trend, verdict: Verdict }
 
-// Why a point was left without an answer. A calculation that's too slow for the budgets counts as
-// stalled, so larger ones may help even after `no_remedy_left`.
-pub type Reason = no_remedy_left | point_budget_spent | scan_budget_spent
+// Why a point was left without an answer.
+pub type Reason =
+  // Every remedy was ordered. Larger budgets may still help if the error fell slowly and unevenly.
+  | no_remedy_left
+  | point_budget_spent
+  | scan_budget_spent
+  // Every remedy was ordered, but a calculation was called stalled while its error fell in every
+  // round that it was judged on. It's a hint that larger budgets may help, and no promise, since an
+  // error can also level off.
+  | too_slow
 
 // Where a point stands. One without an answer is `pending` until the scan is over.
 pub type Status = pending | accepted(Answer) | failed(Reason)
@@ -79,7 +86,12 @@ pub type Scan {
   claim if @cut_short is some(point) {
     point < @ledger.accounts.size and @ledger.rounds_left(point) == 0
   }
+  // What the scan remembers of earlier rounds is what was reported.
   claim identical(@first_reading, logbook.first_since_load(@log))
+  claim logbook.ends_with(@log, @watch.window)
+  claim every point, account in @ledger.accounts {
+    account.was_too_slow == logbook.was_too_slow(@log, point, @given.patience)
+  }
   // **Real starts.** An order only names the answer that's now saved for another point, with
   // no accepted point in between.
   claim if @ledger.current is some(order) { schedule.is_real(order.start, @curve, order.point) }
@@ -252,18 +264,8 @@ export fn Scan.report(edit self, round: Int, energy: F64, error: F64) -> Reply f
   if error < 0.0 { fail :negative_error }
 
   rounds_left = @ledger.rounds_left(order.point)
-  goal = remedy.next_goal(order.step, error, @tolerance, rounds_left)
   reading = Reading { energy, error }
-  if order.action.loads_start() { @first_reading = reading }
-  var trend = @watch.observe(reading, goal)
-
-  // An aided calculation that can't reach its stricter target may still pass without the aid.
-  is_stuck = trend is :oscillating | :stalled or (trend is :progressing and rounds_left == 1)
-  if is_stuck and error <= @tolerance { trend = :settled }
-  @log = proof_only(@log + [Entry { order, reading, trend }])
-
-  // Whichever way it settled, the error is within the tolerance.
-  prove if trend is :settled { error <= @tolerance }
+  trend = @judge(order, reading, rounds_left)
 
   if trend is :settled and order.step is :full {
     @ledger.note_solved(order.point, order.start)
@@ -313,14 +315,16 @@ export fn Scan.outcome(self, point: Int) -> Outcome? {
       :failed(reason) => @order() is none and match reason {
         :point_budget_spent => outcome.rounds == @given.point_budget
         :scan_budget_spent => @ledger.history.size == @given.scan_budget
-        :no_remedy_left => schedule.has_had_everything(@curve, @ledger.accounts[point], point)
+        :no_remedy_left | :too_slow =>
+          schedule.has_had_everything(@curve, @ledger.accounts[point], point)
       }
     }
   }
 
-  // A point isn't called hopeless if it was ever called stalled while its error was falling.
-  claim if result?.status is some(:failed(:no_remedy_left)) {
-    not logbook.was_too_slow(@log, point, @given.patience)
+  // A point that was ever called stalled while its error was falling isn't called hopeless, and no
+  // other point is called too slow.
+  claim if result?.status is some(:failed(reason)) and reason is :no_remedy_left | :too_slow {
+    (reason is :too_slow) == logbook.was_too_slow(@log, point, @given.patience)
   }
 
   account = try @ledger.accounts.get(point)
@@ -331,7 +335,7 @@ export fn Scan.outcome(self, point: Int) -> Outcome? {
   reason: Reason = if rounds == @ledger.point_budget {
     :point_budget_spent
   } else if @cut_short != point and schedule.next_attempt(@curve, account, point) is none {
-    :no_remedy_left
+    if account.was_too_slow { :too_slow } else { :no_remedy_left }
   } else {
     :scan_budget_spent
   }
@@ -356,6 +360,27 @@ export fn Scan.rounds_granted(self) -> Int {
   @ledger.granted
 }
 
+// Returns the trend of a round, and remembers what later orders and the point's outcome depend on.
+fn Scan.judge(edit self, order: Order, reading: Reading, rounds_left: Int) -> Trend {
+  require order.point < @ledger.accounts.size
+
+  claim identical(@log, old @log + [Entry { order, reading, trend: result }])
+  claim (result is :broken) == not (reading.energy.is_finite() and reading.error.is_finite())
+  claim if result is :settled { reading.error <= @tolerance }
+
+  goal = remedy.next_goal(order.step, reading.error, @tolerance, rounds_left)
+  var trend = @watch.observe(reading, goal)
+
+  // An aided calculation that can't reach its stricter target may still pass without the aid.
+  is_stuck = trend is :oscillating | :stalled or (trend is :progressing and rounds_left == 1)
+  if is_stuck and reading.error <= @tolerance { trend = :settled }
+
+  if order.action.loads_start() { @first_reading = reading }
+  if trend is :stalled and @watch.is_error_falling() { @ledger.note_too_slow(order.point) }
+  @log = proof_only(@log + [Entry { order, reading, trend }])
+  trend
+}
+
 fn approach_side(order: Order) -> Side? {
   :neighbor(saved) = order.start else return none
   if saved.point < order.point { :left } else { :right }
@@ -364,6 +389,8 @@ fn approach_side(order: Order) -> Side? {
 // Begins the next piece of work, or ends the scan.
 fn Scan.move_on(edit self, from: Size) {
   require from < @ledger.accounts.size
+
+  claim if @order() is some(next) { next.action.loads_start() }
 
   var work = schedule.find_work(@curve, @ledger, @phase, from)
   if work is none and @phase is :filling {

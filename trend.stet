@@ -21,7 +21,12 @@ pub const min_patience = 4
 pub type Patience = Int where it >= min_patience
 
 // The last `patience` readings of a calculation. A change in energy of up to `margin` may be noise.
-pub type Watch { pub readonly patience: Patience, margin: F64, window: List<Reading> = [] }
+pub type Watch {
+  pub readonly patience: Patience,
+  margin: F64,
+  pub readonly window: List<Reading> = [],
+}
+  claim @window.size <= @patience
 
 pub fn Watch.new(patience: Patience, margin: F64) -> Watch { Watch { patience, margin } }
 
@@ -33,12 +38,17 @@ pub fn Watch.observe(edit self, reading: Reading, goal: Goal) -> Trend {
   claim (result is :broken) == not (reading.energy.is_finite() and reading.error.is_finite())
   claim (result is :settled) == (result is not :broken and reading.error <= goal.error)
 
-  if not (reading.energy.is_finite() and reading.error.is_finite()) { return :broken }
-  if reading.error <= goal.error { return :settled }
-
   if @window.size >= @patience { @window.remove(0) }
   @window.push(reading)
+
+  if not (reading.energy.is_finite() and reading.error.is_finite()) { return :broken }
+  if reading.error <= goal.error { return :settled }
   if @window.size < @patience { :progressing } else { diagnose(@window, goal, @margin) }
+}
+
+// Returns true if each reading in the window has a smaller error than the one before it.
+pub fn Watch.is_error_falling(self) -> Bool {
+  every i in 1..@window.size { @window[i].error < @window[i - 1].error }
 }
 
 fn diagnose(window: [Reading], goal: Goal, margin: F64) -> Trend {

@@ -160,7 +160,7 @@ fn Books.check_ending(self, scan: Scan, settings: Settings) {
     if @rounds[point] == settings.point_budget or @rounds.sum() == settings.scan_budget { continue }
 
     if outcome.status is :failed(reason) {
-      expect reason.name == if @slow.has(point) { "too_slow" } else { "no_remedy_left" }
+      expect reason == if @slow.has(point) { :too_slow } else { :no_remedy_left }
     }
 
     expect @owed(point).is_empty()

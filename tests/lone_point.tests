@@ -78,15 +78,10 @@ const tight = Settings { ..usual, point_budget: 200 }
 // The error falls by 5% in every round with a full step.
 fn creep(_round: Int, x: F64) -> (F64, F64) { (x * x, -0.05 * x) }
 
-fn Run.reason(self) -> Str? {
-  :failed(reason) = @outcome.status else return none
-  reason.name
-}
-
 test "a point that only needs more rounds is too slow" {
   result = run(creep, tight)
   expect result.changes == only_smaller_steps
-  expect result.reason() == "too_slow" and result.outcome.rounds == 40
+  expect result.outcome == Outcome { status: :failed(:too_slow), rounds: 40 }
 
   status = run(creep, Settings { ..usual, point_budget: 400 }).outcome.status
   expect status is :accepted(answer) and answer.round == 302
@@ -101,7 +96,7 @@ test "a slow point that has spent a budget blames that budget" {
 
 test "a point is too slow even if only its first calculation was" {
   result = run((round, x) => if round <= 8 { creep(round, x) } else { (0.0, 0.03) }, tight)
-  expect result.reason() == "too_slow" and result.outcome.rounds == 40
+  expect result.outcome == Outcome { status: :failed(:too_slow), rounds: 40 }
 }
 
 test "a point isn't too slow if its error never fell in all the rounds that it was judged on" {

@@ -33,7 +33,8 @@ static bool print_curve(const nurse_Scan *scan, const double *lengths) {
   static const char *const reasons[] = {
       [nurse_Reason_no_remedy_left] = "no remedy was left",
       [nurse_Reason_point_budget_spent] = "its rounds ran out",
-      [nurse_Reason_scan_budget_spent] = "the scan's rounds ran out"};
+      [nurse_Reason_scan_budget_spent] = "the scan's rounds ran out",
+      [nurse_Reason_too_slow] = "it was too slow, so larger budgets may help"};
   bool is_sound = true;
   puts("\npoint  length  rounds       energy");
   for (int point = 0; point < POINTS; point++) {

@@ -67,6 +67,18 @@ static void test_mistakes(void) {
   nurse_drop_Scan(&scan);
 }
 
+// A caller may have stored the reasons' numbers, so a new one has to come last.
+static void test_reasons(void) {
+  EXPECT(nurse_Reason_no_remedy_left == 0 && nurse_Reason_point_budget_spent == 1);
+  EXPECT(nurse_Reason_scan_budget_spent == 2 && nurse_Reason_too_slow == 3);
+
+  nurse_Scan scan = new_scan((double[]){1.0}, 1, &usual);
+  for (int round = 1; round <= 40; round++) report(&scan, round, 0.0, pow(0.95, round));
+  nurse_Status status = nurse_Scan_outcome(&scan, 0).value.status;
+  EXPECT(status.kind == nurse_Status_failed && status.failed == nurse_Reason_too_slow);
+  nurse_drop_Scan(&scan);
+}
+
 // Finds the toy molecule's lowest energy by trying charges, with no refinement at all.
 static double lowest_energy(double length) {
   double lowest = INFINITY;
@@ -136,6 +148,7 @@ static void test_long_scan(void) { expect_true_curve(100000, 1.0, 4.0, 100000); 
 int main(void) {
   test_one_point();
   test_mistakes();
+  test_reasons();
   test_toy_molecule();
   test_long_scan();
   puts("The C tests passed.");
