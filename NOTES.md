@@ -1,13 +1,5 @@
 # Notes
 
-## Open questions
-- **Should a jump be found where it's smaller than the curve's bend?** Today any slope between those on each side is smooth, so that a corner or a steep wall costs no rounds. But near the minimum of a ten-atom hydrogen chain, in steps of 0.2 bohr, a drop of 0.08 hartree goes unseen however small `jump_size` is. So do two equal jumps in a row. Carrying on each side's bend would see the first kind, at the risk of more false jumps. Coarse grids already show some.
-- **Should one attempt be able to spend all of a point's budget?** Today a slow one may, and leave nothing for a rescue or a second approach. So may one that runs away with its energy falling and its error growing, which looks like a slide to a better solution. A limit for each attempt would stop both, and also some that would have finished.
-- **Will a scan have many thousands of points that fail?** The search for neighbors is then quadratic: 16,000 failed points take about 5 s in all. An index of the accepted points would mend that.
-- **Is the lower energy always the better answer?** When a second approach finds another answer, the lower one is kept. A lab that wants to follow one excited state along the scan would need another rule.
-- **Is a smaller step the only temporary aid?** The spec names no other, so the library orders no other. If the C program has aids of its own, such as a level shift, it has to switch them off whenever the step is `full`.
-- **Is one tolerance enough?** It applies to the reported error. A program that also wants the energy to stop changing has to fold that into the error that it reports.
-
 ## Rules that must always hold
 1. A point is accepted only after it meets the original tolerance with temporary aids switched off.
 2. At one point, the same remedy is never tried twice from the same starting answer, whether or not the start is loaded again.
@@ -39,7 +31,7 @@
 
 **Jumps**
 - The curve jumps between two neighbors if their energies differ by more than `jump_size` beyond what any slope between those on either side would give. At an end of the curve, the range runs from the slope before last to the slope that twice the curve's bend there would give. Of three points on their own, each slope is compared with the other, and two points are compared with a level line.
-- So a jump that's smaller than the curve's bend nearby isn't seen, and nor are two equal jumps in a row. A coarse grid may show a false one, and so may numbers that overflow. That costs a second approach and stays reported.
+- A coarse grid may show a false jump, and so may numbers that overflow. That costs a second approach and stays reported.
 - Second approaches begin only when every point has an answer or has been given up on. Each side of a jump is approached from the other, unless it has already converged from that answer.
 - A new answer replaces the old one only if it's lower by more than 1% of `jump_size`. It's then offered to the next point along, jump or no jump. A failed point that it rescues on the way passes it on in turn.
 

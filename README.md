@@ -58,6 +58,15 @@ int main(void) {
 
 NOTES.md says how calculations are judged, and in what order the remedies come.
 
+## Limits
+- **A jump can hide in a bend.** Any slope between those on each side counts as smooth, so `jump_size` isn't the most that can go unseen. Near the minimum of a ten-atom hydrogen chain, in steps of 0.2 bohr, a drop of 0.08 hartree does. Use a finer grid where the curve bends sharply. Two equal jumps in a row aren't seen either.
+- **A smooth curve isn't always the lowest one.** If a scan stays on a higher solution from end to end, there's no jump to find.
+- **One attempt may spend all of a point's budget,** and leave nothing for a rescue or a second approach. A slow one can, and so can one that runs away with its energy falling and its error growing.
+- **Many thousands of failed points make a scan slow.** The time grows with the square of their number, and 16,000 take about 5 s in all.
+- **The lower energy is always the better answer,** so a scan can't be made to follow an excited state.
+- **A smaller step is the only aid that's ordered.** Any other, such as a level shift, is up to your program, and has to be off whenever the step is `full`.
+- **There's one tolerance,** and it's for the error that you report. If the energy has to stop changing too, fold that into the error.
+
 ## What's proved
 For any readings that you report:
 - **Setup.** A scan is refused exactly when its settings or positions break the rules in the header. After that, they never change.
@@ -87,5 +96,3 @@ The only checks at run time are on what you pass in: the settings, the positions
 - The order of the remedies, passing a lower answer along, and which reason is given when several are true. tests/audit.tests checks the first two on generated scans, against its own books, and tests/two_solutions.tests checks that a lower solution is followed to its end.
 - That the allowance for bending at the ends of a curve is a sensible one. Examples and a plain model, which the audit also uses, check where the jumps are.
 - The C interface, the demo and the example above. The toy molecule's curve is compared with a plain search on some 540 grids, and on one of 100,000 points. The only real chemistry so far was a trial by hand, with a small Hartree-Fock program for chains of hydrogen atoms.
-
-A smooth curve isn't always the lowest one. If a scan stays on a higher solution from end to end, there's no jump to find. And `jump_size` isn't the most that can go unseen: where the curve bends sharply, a jump has to be larger than the bend, so use a finer grid there.
