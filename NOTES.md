@@ -9,6 +9,9 @@
 6. While there are rounds to pay for it, no failed point is left with a neighbor's answer untried, and no jump is left without an approach from the other side.
 7. `smaller_steps` is never ordered to go on from a round that's worse off than the first round since its start was loaded. `carry_on` may be.
 8. A point that fails as `no_remedy_left` was never called stalled while its error was falling in every round that it was judged on.
+9. Given the same reports, turning the sweep on never loses an answer or leaves a higher one.
+10. With the sweep on, the scan doesn't end while a point is owed a start and both budgets allow it a round.
+11. Two points are only `agreed` if each has converged, with aids off, from the other's present answer to within 1% of `jump_size` of its own.
 
 ## Other rules
 **Judging a calculation**
@@ -35,8 +38,20 @@
 - Second approaches begin only when every point has an answer or has been given up on. Each side of a jump is approached from the other, unless it has already converged from that answer.
 - A new answer replaces the old one only if it's lower by more than 1% of `jump_size`. It's then offered to the next point along, jump or no jump. A failed point that it rescues on the way passes it on in turn.
 
+**The sweep**
+- With `sweep_back` on, the sweep begins where the scan would otherwise have ended. A point without an answer stays `pending` until it's over.
+- In the sweep, an accepted point is owed an approach from the answer that's now saved for each neighbor, jump or no jump. The first and the last accepted points are also owed a fresh guess. A failed point is owed each new answer beside it, and once it's rescued it's swept like any other.
+- A start isn't owed if the point has converged from it, or has had every step size from it, at any time in the scan.
+- When the sweep begins, and after each verdict other than `working`, the next order is for the highest-numbered point that's owed something and has rounds left. So the sweep turns back to a neighbor when an answer is replaced.
+- At a point, the largest untried step comes first, and then the usual order of starts. An accepted point's work begins with `second_approach`, even from a fresh guess, and goes on like any second approach. When a remedy calls for another start, it's one that the sweep owes.
+
+**Comparing a point with the next accepted one**
+- A round only counts if one of the two converged in it, with aids off and within the tolerance, from the answer that's now saved for the other. Its energy is compared with the one that's now saved for the point where it ran.
+- The pair is `two_solutions` if either such round was higher by more than 1% of `jump_size`. Otherwise it's `agreed` if both points have such a round, and `unchecked` if they don't.
+- There's no result for a point that doesn't exist, has no answer, or is the last that has one.
+
 **Budgets**
-- A round counts when it's ordered. A point's budget covers all of its attempts, rescues and second approaches, and nothing is held back for the later ones.
+- A round counts when it's ordered. A point's budget covers all of its attempts, rescues and second approaches, and nothing is held back for the later ones or for the sweep.
 - A failed point's reason is its own budget if it used all of that. Otherwise it's the scan's budget if it had a remedy left, or if its last one was still working when the rounds ran out.
 - Otherwise it's `too_slow` if any of its calculations, at any time, was called stalled while each of the `patience` rounds that it was judged on, apart from the first, had a smaller error than the one before. If none was, it's `no_remedy_left`. Being too slow changes no order.
 - Points are taken in order, so if the scan's budget is too small, the last ones get no rounds.
