@@ -10,11 +10,14 @@ pub data Request { point: Size, action: Action, start: Start, step: Step }
 
 pub data Attempt { start: Start, step: Step }
 
-// What a point has had. `solved_from` has the starts that have led to an answer, kept or not.
+// A start that led to an answer, kept or not, and that answer's energy.
+pub data Solution { start: Start, energy: F64 }
+
+// What a point has had.
 pub data Account {
   rounds: Int,
   attempts: List<Attempt>,
-  solved_from: List<Start> = [],
+  solutions: List<Solution> = [],
   // One of its calculations was called stalled while its error was still falling.
   was_too_slow: Bool = false,
 }
@@ -89,9 +92,13 @@ pub spec fn Account.has_tried_larger(self, start: Start, step: Step) -> Bool {
   }
 }
 
+pub fn Account.is_solved_from(self, start: Start) -> Bool {
+  @solutions.any(solution => solution.start == start)
+}
+
 // A start that has led to an answer would only lead there again with smaller steps.
 pub fn Account.is_done_with(self, start: Start, step: Step) -> Bool {
-  @has_tried(start, step) or @solved_from.has(start)
+  @has_tried(start, step) or @is_solved_from(start)
 }
 
 pub fn Ledger.new(point_count: Size, point_budget: Budget, scan_budget: Budget) -> Ledger {
@@ -143,10 +150,10 @@ pub fn Ledger.grant(edit self, request: Request) {
   @history = proof_only(@history + [order])
 }
 
-pub fn Ledger.note_solved(edit self, point: Size, start: Start) {
+pub fn Ledger.note_solved(edit self, point: Size, solution: Solution) {
   require point < @accounts.size
 
-  @accounts[point].solved_from.push(start)
+  @accounts[point].solutions.push(solution)
 }
 
 pub fn Ledger.note_too_slow(edit self, point: Size) {

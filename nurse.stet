@@ -4,9 +4,10 @@
 // A panic would abort the C program, and lose the calculations that it has done.
 must not panic
 
+import ./agreement { Agreement }
 import ./curve { Answer, Curve, Side, are_in_order, find_misplaced }
 import ./jump
-import ./ledger { Ledger }
+import ./ledger { Ledger, Solution }
 import ./logbook { Entry }
 import ./orders { Order, Step }
 import ./remedy
@@ -117,7 +118,7 @@ export fn Scan.new(positions: [F64], settings: Settings) -> Scan fails BadSetup 
     identical(result.given, settings)
       and identical(result.curve.positions, positions)
       and result.curve.answers.all(answer => answer is none)
-      and result.ledger.accounts.all(account => account.solved_from.is_empty())
+      and result.ledger.accounts.all(account => account.solutions.is_empty())
       and result.log.is_empty()
       and result.ledger.history == if result.order() is some(first) { [first] } else { [] }
   }
@@ -231,13 +232,13 @@ export fn Scan.report(edit self, round: Int, energy: F64, error: F64) -> Reply f
     }
   }
 
-  // A start only counts as solved by a round that passes.
+  // A start only counts as solved by a round that passes, and with that round's energy.
   claim every point, account in @ledger.accounts {
-    solved = (old @ledger.accounts)[point].solved_from
+    solved = (old @ledger.accounts)[point].solutions
     if succeeds and passes and last is some(order) and order.point == point {
-      account.solved_from == solved + [order.start]
+      identical(account.solutions, solved + [Solution { start: order.start, energy }])
     } else {
-      account.solved_from == solved
+      identical(account.solutions, solved)
     }
   }
 
@@ -268,7 +269,7 @@ export fn Scan.report(edit self, round: Int, energy: F64, error: F64) -> Reply f
   trend = @judge(order, reading, rounds_left)
 
   if trend is :settled and order.step is :full {
-    @ledger.note_solved(order.point, order.start)
+    @ledger.note_solved(order.point, Solution { start: order.start, energy })
     is_kept = @curve.offer(order.point, Answer { energy, error, round }, approach_side(order))
     @move_on(order.point)
     return Reply { trend, verdict: if is_kept { :accepted } else { :no_better } }
@@ -349,6 +350,12 @@ export fn Scan.jumps_after(self, point: Int) -> Bool {
   claim result == jump.follows(@curve, point)
 
   @curve.jumps_after(point)
+}
+
+// Returns how this point compares with the next one that has an answer, going by the rounds so far.
+// It's none if the point doesn't exist, has no answer, or is the last that has one.
+export fn Scan.agreement_after(self, point: Int) -> Agreement? {
+  agreement.after(@curve, @ledger.accounts, point)
 }
 
 // Returns the number of rounds that have been granted, including one that's waiting for its report.

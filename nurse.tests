@@ -485,3 +485,53 @@ test "a lower answer is still passed along after it has rescued a failed point" 
   expect scan.order()?.point == 0 and not scan.jumps_after(0)
   scan.settle(0.0)
 }
+
+test "a jump whose points each come back to their own answer is agreed" {
+  var scan = finished_curve([0.0, 0.0, 1.0, 1.0])
+  expect scan.next_start() == (1, :second_approach, saved(2, 3))
+  expect scan.agreement_after(1) == :unchecked
+  expect scan.tell(0.0, 0.0).verdict == :no_better
+  expect scan.order() is none and scan.jumps_after(1)
+  expect [0, 1, 2].map(point => scan.agreement_after(point)) == [:unchecked, :agreed, :unchecked]
+}
+
+test "two solutions take a round that's higher by more than 1% of the jump size" {
+  (energy, expected) = each(
+    (-0.0001, Agreement.agreed),
+    (0.0001, Agreement.agreed),
+    ((0.0001).nextafter(1.0), Agreement.two_solutions),
+  )
+  var scan = finished_curve(cliff)
+  expect scan.tell(energy, 0.0).verdict == :no_better
+  expect scan.agreement_after(3) == expected
+}
+
+test "a round only counts toward agreement once it passes with the aid off" {
+  var scan = finished_curve(cliff)
+  _ = scan.oscillate()
+  expect scan.tell(0.5, 0.0) == Reply { trend: :settled, verdict: :working }
+  expect scan.tell(0.5, 1.1e-8).verdict == :working
+  expect scan.agreement_after(3) == :unchecked
+  expect scan.tell(0.0, 1e-8).verdict == :no_better
+  expect scan.agreement_after(3) == :agreed
+}
+
+test "a replaced answer no longer counts as a start, and its rounds are compared with the new one" {
+  var scan = finished_curve(cliff)
+  scan.settle(-1.0)
+  expect (scan.agreement_after(2), scan.agreement_after(3)) == (:two_solutions, :unchecked)
+  scan.settle(-1.0)
+  expect scan.agreement_after(2) == :unchecked
+}
+
+test "points are compared across a failed one, which has no result of its own" {
+  var scan = scan_of(4, Settings { ..usual, point_budget: 2 })
+  expect scan.agreement_after(0) is none
+  scan.settle()
+  for _ in 0..2 { _ = scan.tell(0.0, 0.5) }
+  scan.settle(1.0)
+  for _ in 0..2 { _ = scan.tell(0.0, 0.5) }
+  expect scan.tell(0.0, 0.0).verdict == :no_better
+  expect scan.agreement_after(0) == :agreed
+  expect scan.agreement_after(each(Int.min_value(), -1, 1, 2, 3, 4, Int.max_value())) is none
+}

@@ -43,7 +43,7 @@ spec fn has_had_answer_from(
 // The ledger's claims tie an account's attempts to the orders that were given, and those of
 // `Scan.report` tie its solved starts to the rounds that passed.
 spec fn has_had(account: Account, start: Start, step: Step) -> Bool {
-  account.solved_from.has(start)
+  (any solution in account.solutions { solution.start == start })
     or any attempt in account.attempts { attempt.start == start and attempt.step == step }
 }
 

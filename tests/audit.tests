@@ -2,6 +2,7 @@
 // own books, and uses nothing but what C can call.
 
 import random
+import ../agreement { Agreement }
 import ../curve { Answer }
 import ../nurse { Reply, Scan, Settings }
 import ../orders { Order, SavedAnswer, Start, Step }
@@ -35,7 +36,8 @@ type Books {
   rounds: List<Int>,
   saved: List<Answer?>,
   remedies: List<(Int, Start, Step)> = [],
-  solved: List<(Int, Start)> = [],
+  // The energy that a point converged on from a start.
+  solved: Map<(Int, Start), F64> = Map(),
   // For each point that has a lower answer to pass along, the point that it started from.
   lowered_by: Map<Int, Int> = Map(),
   last: Order? = none,
@@ -81,6 +83,21 @@ fn Books.owed(self, point: Int) -> List<(Start, Step)> {
     .filter(
       ((start, step)) => not @solved.has((point, start)) and not @remedies.has((point, start, step))
     )
+}
+
+fn Books.agreement_after(self, point: Int) -> Agreement? {
+  own = SavedAnswer { point, round: (try @saved[point]).round }
+  next = try @neighbors(point).first_where(neighbor => neighbor.point > point)
+  excesses = [(own, next), (next, own)].filter_map(((at, from)) => {
+    (try @solved.get((at.point, :neighbor(from)))) - (try @saved[at.point]).energy
+  })
+
+  if excesses.any(excess => excess > jump_size / 100.0) { return :two_solutions }
+  if excesses.count(excess => excess.abs() <= jump_size / 100.0) == 2 {
+    :agreed
+  } else {
+    :unchecked
+  }
 }
 
 // Returns true if the last round broke down, or is worse off than the first from its start.
@@ -218,7 +235,7 @@ fn audit(count: PointCount, point_budget: PointBudget, scan_budget: ScanBudget, 
     }
 
     passes = order.step == :full and error <= tolerance and energy.is_finite()
-    if passes { books.solved.push((order.point, order.start)) }
+    if passes { books.solved[(order.point, order.start)] = energy }
     earlier = books.saved[order.point]
     expect (verdict == :accepted) == (passes and energy < (earlier?.energy else F64.infinity()))
     if verdict == :accepted {
@@ -227,6 +244,10 @@ fn audit(count: PointCount, point_budget: PointBudget, scan_budget: ScanBudget, 
           and (earlier is not none or books.is_passed_along(source.point, order.point)) {
         books.lowered_by[order.point] = source.point
       }
+    }
+
+    for point in 0..count {
+      expect scan.agreement_after(point) == books.agreement_after(point)
     }
 
     if verdict == :working { expect scan.order()?.point == order.point }
