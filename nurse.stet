@@ -26,6 +26,9 @@ pub data Settings {
   scan_budget: Int,
   // How many rounds to watch before judging a calculation. It's at least 4, and 8 suits most.
   patience: Int,
+  // Whether to end with a sweep back along the curve, which tries each point from both of its
+  // neighbors, and each end from a fresh guess. It can double the rounds, or more.
+  sweep_back: Bool = false,
 }
 
 // Why a scan can't begin.
@@ -69,6 +72,7 @@ pub data Outcome { status: Status, rounds: Int }
 // A scan in progress. It belongs to one thread at a time.
 pub type Scan {
   tolerance: F64,
+  sweep_back: Bool,
   curve: Curve,
   ledger: Ledger,
   watch: Watch,
@@ -97,9 +101,12 @@ pub type Scan {
   // no accepted point in between.
   claim if @ledger.current is some(order) { schedule.is_real(order.start, @curve, order.point) }
   // **Stubbornness.** The scan doesn't end while a point has both rounds left and a remedy to try.
+  // With the sweep on, that includes every start that the sweep owes it.
   claim if @ledger.current is none {
+    last_phase: Phase = if @given.sweep_back { :sweeping } else { :reviewing }
     @ledger.granted == @ledger.scan_budget or every point, account in @ledger.accounts {
-      account.rounds == @ledger.point_budget or schedule.has_had_everything(@curve, account, point)
+      account.rounds == @ledger.point_budget
+        or schedule.has_had_everything(@curve, account, last_phase, point)
     }
   }
   // The tolerance, the budgets and the other settings stay what the caller gave.
@@ -108,6 +115,7 @@ pub type Scan {
     and @ledger.scan_budget == @given.scan_budget
     and identical(@curve.jump_size, @given.jump_size)
     and @watch.patience == @given.patience
+    and @sweep_back == @given.sweep_back
 
 // Begins a scan with one point for each position, such as a bond's length or an angle.
 export fn Scan.new(positions: [F64], settings: Settings) -> Scan fails BadSetup {
@@ -123,7 +131,7 @@ export fn Scan.new(positions: [F64], settings: Settings) -> Scan fails BadSetup 
       and result.ledger.history == if result.order() is some(first) { [first] } else { [] }
   }
 
-  Settings { tolerance, jump_size, point_budget, scan_budget, patience } = settings
+  Settings { tolerance, jump_size, point_budget, scan_budget, patience, sweep_back } = settings
   if not (tolerance.is_finite() and tolerance > 0.0) { fail :tolerance }
   if not (jump_size.is_finite() and jump_size > 0.0) { fail :jump_size }
   if point_budget < 0 or scan_budget < 0 { fail :budget }
@@ -134,7 +142,7 @@ export fn Scan.new(positions: [F64], settings: Settings) -> Scan fails BadSetup 
   var ledger = Ledger.new(positions.size, point_budget, scan_budget)
   if schedule.find_work(curve, ledger, :filling, 0) is some(request) { ledger.grant(request) }
   watch = Watch.new(patience, curve.margin())
-  Scan { tolerance, curve, ledger, watch, given: proof_only(settings) }
+  Scan { tolerance, sweep_back, curve, ledger, watch, given: proof_only(settings) }
 }
 
 spec fn are_sound(settings: Settings) -> Bool {
@@ -271,7 +279,7 @@ export fn Scan.report(edit self, round: Int, energy: F64, error: F64) -> Reply f
   if trend is :settled and order.step is :full {
     @ledger.note_solved(order.point, Solution { start: order.start, energy })
     is_kept = @curve.offer(order.point, Answer { energy, error, round }, approach_side(order))
-    @move_on(order.point)
+    @move_on(order.point, has_new_answer: is_kept)
     return Reply { trend, verdict: if is_kept { :accepted } else { :no_better } }
   }
 
@@ -280,14 +288,14 @@ export fn Scan.report(edit self, round: Int, energy: F64, error: F64) -> Reply f
   prove identical(@first_reading, logbook.first_since_load(@log))
   prove is_worse_off == logbook.ends_worse_off(@log, @given.jump_size)
   if rounds_left > 0
-      and remedy.follow_up(order, trend, is_worse_off, account, @curve) is some(next) {
+      and remedy.follow_up(order, trend, is_worse_off, account, @curve, @phase) is some(next) {
     if next.action is not :carry_on { @watch.reset() }
     @ledger.grant(next)
     return Reply { trend, verdict: :working }
   }
 
   if trend is :progressing | :settled { @cut_short = order.point }
-  @move_on(order.point)
+  @move_on(order.point, has_new_answer: false)
   Reply { trend, verdict: if @curve.answers[order.point] is none { :gave_up } else { :no_better } }
 }
 
@@ -317,7 +325,7 @@ export fn Scan.outcome(self, point: Int) -> Outcome? {
         :point_budget_spent => outcome.rounds == @given.point_budget
         :scan_budget_spent => @ledger.history.size == @given.scan_budget
         :no_remedy_left | :too_slow =>
-          schedule.has_had_everything(@curve, @ledger.accounts[point], point)
+          schedule.has_had_everything(@curve, @ledger.accounts[point], @phase, point)
       }
     }
   }
@@ -335,7 +343,7 @@ export fn Scan.outcome(self, point: Int) -> Outcome? {
 
   reason: Reason = if rounds == @ledger.point_budget {
     :point_budget_spent
-  } else if @cut_short != point and schedule.next_attempt(@curve, account, point) is none {
+  } else if @cut_short != point and schedule.next_attempt(@curve, account, @phase, point) is none {
     if account.was_too_slow { :too_slow } else { :no_remedy_left }
   } else {
     :scan_budget_spent
@@ -394,15 +402,29 @@ fn approach_side(order: Order) -> Side? {
 }
 
 // Begins the next piece of work, or ends the scan.
-fn Scan.move_on(edit self, from: Size) {
+fn Scan.move_on(edit self, from: Size, has_new_answer: Bool) {
   require from < @ledger.accounts.size
 
   claim if @order() is some(next) { next.action.loads_start() }
 
-  var work = schedule.find_work(@curve, @ledger, @phase, from)
+  // The sweep has finished the points above this one, and only a new answer gives them more to do.
+  // That reaches no further than the next point that has one of its own.
+  last_point = @ledger.accounts.size - 1
+  var work = if @phase is :sweeping {
+    top = if has_new_answer { @curve.neighbor(from, :right) else last_point } else { from }
+    schedule.find_sweep_work(@curve, @ledger, top)
+  } else {
+    schedule.find_work(@curve, @ledger, @phase, from)
+  }
+
   if work is none and @phase is :filling {
     @phase = :reviewing
     work = schedule.find_work(@curve, @ledger, @phase, 0)
+  }
+
+  if work is none and @phase is :reviewing and @sweep_back {
+    @phase = :sweeping
+    work = schedule.find_sweep_work(@curve, @ledger, last_point)
   }
 
   @watch.reset()

@@ -28,7 +28,7 @@ pub type Action =
   | smaller_steps    // Go on from the last round, with a smaller step.
   | aids_off         // Go on from the last round with a full step, to see whether the answer holds.
   | restart          // Load the start, even if it's the last round's, since an attempt has failed.
-  | second_approach  // Load the start, which is from the other side of a jump.
+  | second_approach  // Load the start, to look for a lower answer than the point has.
 
 // Returns true if the round begins by loading the order's start, and false if it goes on from where
 // the last round ended.

@@ -3,7 +3,7 @@
 import ./curve { Curve }
 import ./ledger { Account, Request }
 import ./orders { Order, Start, Step }
-import ./schedule
+import ./schedule { Phase }
 import ./trend { Goal, Trend }
 
 // Returns the error to reach with this step before the aid is switched off. If steps of fraction f
@@ -34,6 +34,7 @@ pub fn follow_up(
   is_worse_off: Bool,
   account: Account,
   curve: Curve,
+  phase: Phase,
 ) -> Request? {
   require last.point < curve.answers.size
 
@@ -41,12 +42,14 @@ pub fn follow_up(
   if trend is :progressing { return same }
   if trend is :settled { return Request { ..same, action: :aids_off, step: :full } }
 
-  step = untried_step(account, last.start) else return restart(last.point, account, curve)
+  step = untried_step(account, last.start) else return restart(last.point, account, curve, phase)
 
   // Smaller steps only slow down a calculation that's creeping, so a new start comes first. They're
   // still the next resort, since a swing between two mirror images looks just like a stall.
   if trend is :stalled and last.step is :full {
-    if restart(last.point, account, curve) is some(other) and other.step is :full { return other }
+    if restart(last.point, account, curve, phase) is some(other) and other.step is :full {
+      return other
+    }
   }
 
   // A breakdown leaves nothing sound to go on from, and a harmful swing may end where no step leads
@@ -55,10 +58,10 @@ pub fn follow_up(
   Request { ..same, action: if is_harmed { :restart } else { :smaller_steps }, step }
 }
 
-fn restart(point: Size, account: Account, curve: Curve) -> Request? {
+fn restart(point: Size, account: Account, curve: Curve, phase: Phase) -> Request? {
   require point < curve.answers.size
 
-  attempt = try schedule.next_attempt(curve, account, point)
+  attempt = try schedule.next_attempt(curve, account, phase, point)
   Request { point, action: :restart, start: attempt.start, step: attempt.step }
 }
 

@@ -20,7 +20,7 @@ fn after(
 
   last = Order { round: 20, point: 1, action: :carry_on, start: left, step: steps[steps.size - 1] }
   account = Account { rounds: 8, attempts: steps.map(step => Attempt { start: left, step }) }
-  follow_up(last, trend, is_worse_off, account, curve)
+  follow_up(last, trend, is_worse_off, account, curve, :filling)
     .map(next => (next.action, next.start, next.step))
 }
 

@@ -5,6 +5,11 @@ import ./jump
 import ./ledger { Account, Attempt, Ledger, Request }
 import ./orders { Action, SavedAnswer, Start, Step }
 
+// A scan first fills in the curve, so that second approaches can't use up the rounds that the later
+// points need. Then it reviews the curve, which may also give a failed point a new start. Last, if
+// the caller asked for that, it sweeps back over every point.
+pub type Phase = filling | reviewing | sweeping
+
 // The start is a fresh guess, or the answer that's now saved for a neighbor of the point.
 pub spec fn is_real(start: Start, curve: Curve, point: Int) -> Bool {
   if start is :neighbor(saved) {
@@ -20,21 +25,33 @@ pub spec fn is_real(start: Start, curve: Curve, point: Int) -> Bool {
 
 // A point without an answer has had this step from a fresh guess and from each neighbor's answer.
 // One with an answer has had it from across each jump beside it, unless a larger step solved it.
-pub spec fn has_had_every_start(curve: Curve, account: Account, point: Size, step: Step) -> Bool {
-  (if curve.answers[point] is none { has_had(account, :fresh_guess, step) })
-    and has_had_answer_from(curve, account, point, :left, step)
-    and has_had_answer_from(curve, account, point, :right, step)
+// In the sweep it has had it from each neighbor, and from a fresh guess if it's the first or last.
+pub spec fn has_had_every_start(
+  curve: Curve,
+  account: Account,
+  phase: Phase,
+  point: Size,
+  step: Step,
+) -> Bool {
+  is_outermost = curve.neighbor(point, :left) is none or curve.neighbor(point, :right) is none
+  is_owed_guess = curve.answers[point] is none or (phase is :sweeping and is_outermost)
+  (if is_owed_guess { has_had(account, :fresh_guess, step) })
+    and has_had_answer_from(curve, account, phase, point, :left, step)
+    and has_had_answer_from(curve, account, phase, point, :right, step)
 }
 
 spec fn has_had_answer_from(
   curve: Curve,
   account: Account,
+  phase: Phase,
   point: Size,
   side: Side,
   step: Step,
 ) -> Bool {
   if curve.neighbor(point, side) is some(neighbor) and curve.answers[neighbor] is some(answer) {
-    if curve.answers[point] is none or jump.follows(curve, min(point, neighbor)) {
+    if phase is :sweeping
+        or curve.answers[point] is none
+        or jump.follows(curve, min(point, neighbor)) {
       has_had(account, :neighbor(SavedAnswer { point: neighbor, round: answer.round }), step)
     }
   }
@@ -47,76 +64,87 @@ spec fn has_had(account: Account, start: Start, step: Step) -> Bool {
     or any attempt in account.attempts { attempt.start == start and attempt.step == step }
 }
 
-pub spec fn has_had_everything(curve: Curve, account: Account, point: Size) -> Bool {
+pub spec fn has_had_everything(curve: Curve, account: Account, phase: Phase, point: Size) -> Bool {
   opaque
-  every step: Step { has_had_every_start(curve, account, point, step) }
+  every step: Step { has_had_every_start(curve, account, phase, point, step) }
 }
 
 // Returns an attempt that the point needs and hasn't had, with the largest step that's left.
-pub fn next_attempt(curve: Curve, account: Account, point: Size) -> Attempt? {
+pub fn next_attempt(curve: Curve, account: Account, phase: Phase, point: Size) -> Attempt? {
   require point < curve.answers.size
 
   claim if result is some(attempt) { is_real(attempt.start, curve, point) }
   claim if result is some(attempt) { not account.has_tried(attempt.start, attempt.step) }
   claim if result is some(attempt) { account.has_tried_larger(attempt.start, attempt.step) }
-  claim if result is none { has_had_everything(curve, account, point) }
-  claim if result is not none and curve.answers[point] is none {
-    not has_had_everything(curve, account, point)
+  claim if result is none { has_had_everything(curve, account, phase, point) }
+  claim if result is not none and (curve.answers[point] is none or phase is :sweeping) {
+    not has_had_everything(curve, account, phase, point)
   }
 
   for step in Step.all {
-    if next_start(curve, account, point, step) is some(start) { return Attempt { start, step } }
+    if next_start(curve, account, phase, point, step) is some(start) {
+      return Attempt { start, step }
+    }
   }
 
   none
 }
 
 // A neighbor's answer is likelier to work than a fresh guess, so it comes first.
-fn next_start(curve: Curve, account: Account, point: Size, step: Step) -> Start? {
+fn next_start(curve: Curve, account: Account, phase: Phase, point: Size, step: Step) -> Start? {
   require point < curve.answers.size
 
-  claim if result is none { has_had_every_start(curve, account, point, step) }
+  claim if result is none { has_had_every_start(curve, account, phase, point, step) }
 
-  if start_from(curve, point, :left) is some(start) and not account.is_done_with(start, step) {
+  if start_from(curve, phase, point, :left) is some(start)
+      and not account.is_done_with(start, step) {
     return start
   }
 
-  if start_from(curve, point, :right) is some(start) and not account.is_done_with(start, step) {
+  if start_from(curve, phase, point, :right) is some(start)
+      and not account.is_done_with(start, step) {
     return start
   }
 
-  if curve.answers[point] is none and not account.is_done_with(:fresh_guess, step) {
+  if needs_fresh_guess(curve, phase, point) and not account.is_done_with(:fresh_guess, step) {
     :fresh_guess
   } else {
     none
   }
 }
 
+// An end of the curve has no neighbor beyond it to bring in another solution, so in the sweep a
+// fresh guess stands in for one.
+fn needs_fresh_guess(curve: Curve, phase: Phase, point: Size) -> Bool {
+  require point < curve.answers.size
+
+  curve.answers[point] is none
+    or (phase is :sweeping
+      and (curve.neighbor(point, :left) is none or curve.neighbor(point, :right) is none))
+}
+
 // Returns the neighbor's answer if the point has a use for it. It has if it lacks an answer, or the
 // curve jumps between them. A lower answer is also passed along until it stops being lower, since
-// the last of a jump can hide in the corner where two states cross.
-fn start_from(curve: Curve, point: Size, side: Side) -> Start? {
+// the last of a jump can hide in the corner where two states cross. The sweep uses every one.
+fn start_from(curve: Curve, phase: Phase, point: Size, side: Side) -> Start? {
   require point < curve.answers.size
 
   claim if result is some(start) { is_real(start, curve, point) }
 
   neighbor = try curve.neighbor(point, side)
-  is_useful = curve.answers[point] is none
+  is_useful = phase is :sweeping
+    or curve.answers[point] is none
     or curve.jumps_after(min(point, neighbor))
     or curve.was_lowered_from(neighbor, side)
   if not is_useful { return none }
   :neighbor(SavedAnswer { point: neighbor, round: (try curve.answers[neighbor]).round })
 }
 
-// A scan first fills in the curve, so that second approaches can't use up the rounds that the later
-// points need. Then it reviews the curve, which may also give a failed point a new start.
-pub type Phase = filling | reviewing
-
 // The point has no rounds left, or nothing left to try in this phase.
 pub spec fn is_finished(curve: Curve, ledger: Ledger, phase: Phase, point: Size) -> Bool {
   ledger.rounds_left(point) <= 0
     or (phase is :filling and curve.answers[point] is not none)
-    or has_had_everything(curve, ledger.accounts[point], point)
+    or has_had_everything(curve, ledger.accounts[point], phase, point)
 }
 
 // Returns the first round of the next piece of work. The search begins one point before `near`,
@@ -144,6 +172,27 @@ pub fn find_work(curve: Curve, ledger: Ledger, phase: Phase, near: Size) -> Requ
   none
 }
 
+// Returns the first round of the sweep's next piece of work, at the highest point up to `top` that
+// has any.
+pub fn find_sweep_work(curve: Curve, ledger: Ledger, top: Size) -> Request? {
+  require curve.answers.size == ledger.accounts.size, top < ledger.accounts.size
+
+  claim if result is some(request) {
+    ledger.allows(request) and is_real(request.start, curve, request.point)
+  }
+
+  claim every point in 0..=top {
+    (result is some(request) and point <= request.point)
+      or is_finished(curve, ledger, :sweeping, point)
+  }
+
+  for point in reverse 0..top + 1 {
+    if work_at(curve, ledger, :sweeping, point) is some(request) { return request }
+  }
+
+  none
+}
+
 fn work_at(curve: Curve, ledger: Ledger, phase: Phase, point: Size) -> Request? {
   require curve.answers.size == ledger.accounts.size, point < ledger.accounts.size
 
@@ -161,6 +210,6 @@ fn work_at(curve: Curve, ledger: Ledger, phase: Phase, point: Size) -> Request? 
     :restart
   }
 
-  Attempt { start, step } = try next_attempt(curve, account, point)
+  Attempt { start, step } = try next_attempt(curve, account, phase, point)
   Request { point, action, start, step }
 }
