@@ -46,6 +46,7 @@ type Books {
   // The points that were called stalled while their errors were falling.
   slow: Set<Int> = Set(),
   is_reviewing: Bool = false,
+  is_sweeping: Bool = false,
 }
 
 // Returns the nearest saved answer on each side of a point.
@@ -72,17 +73,38 @@ fn Books.owed(self, point: Int) -> List<(Start, Step)> {
   var starts = List<Start>()
   for neighbor in @neighbors(point) {
     is_passed_along = @is_passed_along(neighbor.point, point)
-    if @saved[point] is none or jumps.has(min(point, neighbor.point)) or is_passed_along {
+    is_jump = jumps.has(min(point, neighbor.point))
+    if @is_sweeping or @saved[point] is none or is_jump or is_passed_along {
       starts.push(:neighbor(neighbor))
     }
   }
 
-  if @saved[point] is none { starts.push(:fresh_guess) }
+  is_end = @saved.find_where(answer => answer is not none) == point
+    or @saved.find_last_where(answer => answer is not none) == point
+  if @saved[point] is none or (@is_sweeping and is_end) { starts.push(:fresh_guess) }
   Step.all
     .flat_map(step => starts.map(start => (start, step)))
     .filter(
       ((start, step)) => not @solved.has((point, start)) and not @remedies.has((point, start, step))
     )
+}
+
+// Returns the highest point that's owed something and has rounds left.
+fn Books.highest_owed(self, settings: Settings) -> Int? {
+  if @rounds.sum() == settings.scan_budget { return none }
+  List
+    .filled_by(@saved.size, point => point)
+    .last_where(point => @rounds[point] < settings.point_budget and not @owed(point).is_empty())
+}
+
+// Checks the order that follows a verdict other than `working`.
+fn Books.check_sweep(edit self, next: Order?, settings: Settings) {
+  if settings.sweep_back and @highest_owed(settings) is none { @is_sweeping = true }
+  if not @is_sweeping { return }
+  expect next?.point == @highest_owed(settings)
+  if next is some(order) {
+    expect order.action == if @saved[order.point] is none { :restart } else { :second_approach }
+  }
 }
 
 fn Books.agreement_after(self, point: Int) -> Agreement? {
@@ -120,7 +142,7 @@ fn Books.check_choice(edit self, order: Order, settings: Settings) {
 
   expect (order.action == :begin) == (@rounds[order.point] == 0)
 
-  if order.action is :second_approach and not @is_reviewing {
+  if order.action is :second_approach and not @is_reviewing and not @is_sweeping {
     @is_reviewing = true
     for point, answer in @saved {
       if answer is none or point < order.point {
@@ -203,11 +225,14 @@ fn grid(count: PointCount, edit rng: random.Rng) -> List<F64> {
   positions
 }
 
-fn audit(count: PointCount, point_budget: PointBudget, scan_budget: ScanBudget, seed: u64) {
-  settings = Settings { tolerance, jump_size, point_budget, scan_budget, patience: 4 }
+fn audit(count: PointCount, point_budget: Int, scan_budget: Int, sweep_back: Bool, seed: u64) {
+  settings = Settings { tolerance, jump_size, point_budget, scan_budget, patience: 4, sweep_back }
   var rng = random.new(seed)
   positions = grid(count, edit rng)
   var scan = Scan.new(positions, settings)
+
+  // This one gets the same reports with the sweep off, for as long as it lasts.
+  var unswept = Scan.new(positions, Settings { ..settings, sweep_back: false })
   var books = Books {
     positions,
     rounds: List.filled(count, 0),
@@ -228,6 +253,11 @@ fn audit(count: PointCount, point_budget: PointBudget, scan_budget: ScanBudget, 
     if order.action.loads_start() { books.readings.clear() }
     books.readings.push((energy, error))
     Reply { trend, verdict } = scan.report(order.round, energy, error)
+    expect unswept.order() == if books.is_sweeping { none } else { order }
+    if not books.is_sweeping {
+      expect unswept.report(order.round, energy, error) == Reply { trend, verdict }
+    }
+
     if trend == :stalled {
       errors = books.readings.last_items(settings.patience).map(pair => pair.1)
       is_falling = every i in 1..errors.size { errors[i] < errors[i - 1] }
@@ -250,12 +280,24 @@ fn audit(count: PointCount, point_budget: PointBudget, scan_budget: ScanBudget, 
       expect scan.agreement_after(point) == books.agreement_after(point)
     }
 
-    if verdict == :working { expect scan.order()?.point == order.point }
+    if verdict == :working {
+      expect scan.order()?.point == order.point
+    } else {
+      books.check_sweep(scan.order(), settings)
+    }
+
     if verdict is :gave_up | :no_better { expect (verdict == :gave_up) == (earlier is none) }
   }
 
   expect scan.rounds_granted() == books.rounds.sum()
   books.check_ending(scan, settings)
+
+  expect unswept.order() is none
+  for point in 0..count {
+    if unswept.outcome(point)?.status is some(:accepted(before)) {
+      expect books.saved[point] is some(after) and after.energy <= before.energy
+    }
+  }
 }
 
 test "the rules hold under any budgets" (
@@ -264,7 +306,13 @@ test "the rules hold under any budgets" (
   scan_budget: ScanBudget,
   seed: u64,
 ) {
-  audit(count, point_budget, scan_budget, seed)
+  audit(count, point_budget, scan_budget, sweep_back: each(false, true), seed: seed)
 }
 
-test "the rules hold through long scans" (seed: u64) { audit(7, 80, 400, seed) }
+test "the rules hold through long scans" (seed: u64) {
+  audit(7, 80, 400, sweep_back: false, seed: seed)
+}
+
+test "the rules hold through long sweeps" (seed: u64) {
+  audit(7, 200, 1000, sweep_back: true, seed: seed)
+}

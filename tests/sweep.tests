@@ -191,3 +191,23 @@ test "a pair is unchecked until its last round, which may be off by 1% of the ju
   expect result.rounds_from(4) == [approach(0, 1)]
   expect result.pairs() == [expected]
 }
+
+type Count = Int where 2 <= it <= 30
+type Crossing = Int where 0 <= it <= 28
+
+test "wherever two solutions cross, the curve ends on the lower, and only that pair differs" (
+  count: Count,
+  at: Crossing,
+) {
+  last_on_a = at % (count - 1)
+  b = List.filled_by(count, point => 0.1 * (F64(last_on_a - point) + 0.5))
+  result = run(count, swept, (order, start) => match start {
+    none => min(0.0, b[order.point])
+    some(energy) => if energy == 0.0 { 0.0 } else { b[order.point] }
+  })
+
+  expect result.energies() == b.map(energy => some(min(0.0, energy)))
+  for point, pair in result.pairs() {
+    expect pair == if point == last_on_a { :two_solutions } else { :agreed }
+  }
+}
