@@ -535,3 +535,30 @@ test "points are compared across a failed one, which has no result of its own" {
   expect scan.agreement_after(0) == :agreed
   expect scan.agreement_after(each(Int.min_value(), -1, 1, 2, 3, 4, Int.max_value())) is none
 }
+
+const with_sweep = Settings { ..usual, sweep_back: true }
+
+test "a remedy in the sweep may be any start that the sweep owes, with its largest untried step" {
+  // Point 1 stalls from point 0, and is accepted from a fresh guess.
+  var scan = scan_of(3, with_sweep)
+  scan.settle()
+  _ = scan.stall()
+  for _ in 1..3 { scan.settle() }
+
+  expect scan.next_start() == (2, :second_approach, :fresh_guess)
+  expect scan.tell(0.0, 0.0).verdict == :no_better
+  expect scan.next_start() == (1, :second_approach, saved(2, 7)) and scan.waiting().step == :full
+  for _ in 0..5 { expect scan.oscillate().verdict == :working }
+  expect scan.next_start() == (1, :restart, saved(0, 1)) and scan.waiting().step == :half
+}
+
+test "the last accepted point is owed a fresh guess, even if failed points lie beyond it" {
+  var scan = scan_of(3, with_sweep)
+  for _ in 0..2 { scan.settle() }
+  while scan.waiting().point == 2 { _ = scan.tell(F64.nan(), 0.0) }
+  expect scan.next_start() == (1, :second_approach, :fresh_guess)
+
+  // Its new answer goes to the failed point first, since that's higher.
+  scan.settle(-0.001)
+  expect scan.next_start() == (2, :restart, saved(1, 13))
+}
