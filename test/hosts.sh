@@ -25,7 +25,15 @@ dist/tests
 
 # The demo fails unless its curve is complete and smooth.
 compile demo hosts/c/demo.c
-dist/demo
+dist/demo > dist/demo.txt
+
+# It marks where its two solutions meet, and a pair that point 7 runs out of rounds to check.
+awk '/^point/ { is_curve = 1 } is_curve && /^ +[a-z]/ { $1 = $1; print point ": " $0 } { point = $1 }' \
+  dist/demo.txt > dist/marks.txt
+diff dist/marks.txt - <<EOF
+6: this pair is unchecked
+16: two solutions meet here
+EOF
 
 # Callers copy README.md's example, so it has to find its square roots.
 awk '/^```/ { is_c = $0 == "```c"; next } is_c' README.md > dist/readme.c

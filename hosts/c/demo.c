@@ -1,4 +1,5 @@
-// Scans the toy molecule's bond length. It prints each remedy as it's ordered, and then the curve.
+// Scans the toy molecule's bond length, and sweeps back. It prints each remedy as it's ordered, and
+// then the curve.
 #include <inttypes.h>
 #include <stdio.h>
 
@@ -28,6 +29,14 @@ static void print_remedy(nurse_Order order, nurse_Trend last_trend) {
   }
 }
 
+// Marks the pair of this point and the next accepted one, unless they agree.
+static void print_agreement(const nurse_Scan *scan, int point) {
+  nurse_AgreementOrNone pair = nurse_Scan_agreement_after(scan, point);
+  if (!pair.is_some) return;
+  if (pair.value == nurse_Agreement_two_solutions) puts("       two solutions meet here");
+  if (pair.value == nurse_Agreement_unchecked) puts("       this pair is unchecked");
+}
+
 // Prints the curve, and returns whether it's complete and smooth.
 static bool print_curve(const nurse_Scan *scan, const double *lengths) {
   static const char *const reasons[] = {
@@ -45,6 +54,7 @@ static bool print_curve(const nurse_Scan *scan, const double *lengths) {
     if (is_accepted) printf("%11.8f\n", outcome.status.accepted.energy);
     else printf("failed: %s\n", reasons[outcome.status.failed]);
     if (jumps) puts("       the curve still jumps here");
+    print_agreement(scan, point);
     is_sound = is_sound && is_accepted && !jumps;
   }
 
@@ -57,7 +67,8 @@ int main(void) {
   for (int point = 0; point < POINTS; point++) lengths[point] = 1.0 + 0.1 * point;
 
   nurse_Settings settings = {
-      .tolerance = 1e-8, .jump_size = 0.002, .point_budget = 200, .scan_budget = 3000, .patience = 8};
+      .tolerance = 1e-8, .jump_size = 0.002, .point_budget = 200, .scan_budget = 3000, .patience = 8,
+      .sweep_back = true};
   nurse_ScanOrBadSetup made = nurse_Scan_new((nurse_F64Slice){lengths, POINTS}, &settings);
   if (made.kind == nurse_ScanOrBadSetup_failed) {
     fprintf(stderr, "The setup was refused (%d).\n", made.failed.kind);

@@ -2,6 +2,7 @@
 #include <math.h>
 #include <stdio.h>
 #include <stdlib.h>
+#include <time.h>
 
 #include "molecule.h"
 #include "nurse.h"
@@ -79,6 +80,44 @@ static void test_reasons(void) {
   nurse_drop_Scan(&scan);
 }
 
+// Runs a scan of points whose energy is always 0, and returns how many pairs come out as `expected`.
+static int count_level_pairs(int count, const nurse_Settings *settings, int64_t rounds,
+                             nurse_Agreement expected) {
+  double *positions = malloc(count * sizeof(double));
+  EXPECT(positions);
+  for (int i = 0; i < count; i++) positions[i] = i;
+
+  nurse_Scan scan = new_scan(positions, count, settings);
+  for (int64_t round = 1; round <= rounds; round++) report(&scan, round, 0.0, 0.0);
+  EXPECT(!nurse_Scan_order(&scan).is_some);
+
+  int found = 0;
+  for (int i = -1; i <= count; i++) {
+    nurse_AgreementOrNone pair = nurse_Scan_agreement_after(&scan, i);
+    EXPECT(pair.is_some == (0 <= i && i < count - 1));
+    found += pair.is_some && pair.value == expected;
+  }
+
+  nurse_drop_Scan(&scan);
+  free(positions);
+  return found;
+}
+
+static void test_sweep(void) {
+  // The usual settings leave `sweep_back` out.
+  EXPECT(count_level_pairs(4, &usual, 4, nurse_Agreement_unchecked) == 3);
+
+  nurse_Settings settings = usual;
+  settings.sweep_back = true;
+  settings.scan_budget = INT64_MAX;
+  EXPECT(count_level_pairs(4, &settings, 8, nurse_Agreement_agreed) == 3);
+
+  // This takes a small part of a second, unless the search goes back over finished points.
+  clock_t began = clock();
+  EXPECT(count_level_pairs(100000, &settings, 200000, nurse_Agreement_agreed) == 99999);
+  EXPECT(clock() - began < 5 * CLOCKS_PER_SEC);
+}
+
 // Finds the toy molecule's lowest energy by trying charges, with no refinement at all.
 static double lowest_energy(double length) {
   double lowest = INFINITY;
@@ -90,7 +129,8 @@ static double lowest_energy(double length) {
 
 // Scans the toy molecule, and expects every point to end on its lowest energy. Of a long scan, it
 // checks the energies of a sample.
-static void expect_true_curve(int count, double from, double to, int64_t point_budget) {
+static void expect_true_curve(int count, double from, double to, int64_t point_budget,
+                              bool sweep_back) {
   double *lengths = malloc(count * sizeof(double)), *saved = malloc(count * sizeof(double));
   EXPECT(lengths && saved);
   for (int i = 0; i < count; i++) lengths[i] = from + (to - from) * i / (count - 1);
@@ -98,6 +138,7 @@ static void expect_true_curve(int count, double from, double to, int64_t point_b
   nurse_Settings settings = usual;
   settings.jump_size = 0.002;
   settings.point_budget = point_budget;
+  settings.sweep_back = sweep_back;
   settings.scan_budget = INT64_MAX;
   nurse_Scan scan = new_scan(lengths, count, &settings);
   double charge = FRESH_GUESS;
@@ -120,7 +161,8 @@ static void expect_true_curve(int count, double from, double to, int64_t point_b
 
     // The search is a little coarse, and a gain of under 1% of the jump size isn't taken. A falling
     // scan leaves the higher solution by a jump of only 0.0008, which is under the jump size.
-    bool is_under_small_jump = from > to && 2.58 < lengths[i] && lengths[i] < 2.6;
+    // Only the sweep mends that.
+    bool is_under_small_jump = !sweep_back && from > to && 2.58 < lengths[i] && lengths[i] < 2.6;
     double allowed = is_under_small_jump ? 0.0008 : settings.jump_size / 100;
     double excess = status.accepted.energy - lowest_energy(lengths[i]);
     EXPECT(-1e-6 < excess && excess <= allowed);
@@ -135,20 +177,26 @@ static void expect_true_curve(int count, double from, double to, int64_t point_b
 // slower the calculation there.
 static void test_toy_molecule(void) {
   for (int count = 31; count <= 300; count++) {
-    expect_true_curve(count, 1.0, 4.0, 1000);
-    expect_true_curve(count, 4.0, 1.0, 1000);
+    for (int sweep_back = 0; sweep_back <= 1; sweep_back++) {
+      expect_true_curve(count, 1.0, 4.0, 1000, sweep_back);
+      expect_true_curve(count, 4.0, 1.0, 1000, sweep_back);
+    }
   }
 
   // With smaller steps ahead of a fresh guess, a point of this grid used to spend all its rounds.
-  expect_true_curve(48, 1.0, 4.0, 200);
+  expect_true_curve(48, 1.0, 4.0, 200, false);
 }
 
-static void test_long_scan(void) { expect_true_curve(100000, 1.0, 4.0, 100000); }
+static void test_long_scan(void) {
+  expect_true_curve(100000, 1.0, 4.0, 100000, false);
+  expect_true_curve(100000, 1.0, 4.0, 100000, true);
+}
 
 int main(void) {
   test_one_point();
   test_mistakes();
   test_reasons();
+  test_sweep();
   test_toy_molecule();
   test_long_scan();
   puts("The C tests passed.");
