@@ -7,7 +7,7 @@ must not panic
 import ./agreement { Agreement }
 import ./curve { Answer, Curve, Side, are_in_order, find_misplaced }
 import ./jump
-import ./ledger { Ledger, Solution }
+import ./ledger { Ledger, Request, Solution }
 import ./logbook { Entry }
 import ./orders { Order, Step }
 import ./remedy
@@ -79,6 +79,8 @@ pub type Scan {
   // The first round since a start was last loaded.
   first_reading: Reading? = none,
   phase: Phase = :filling,
+  // The sweep has nothing left to do at this point or above it, so its search can begin below.
+  swept_from: Size,
   // The latest point that ran out of rounds while its calculation was going well.
   cut_short: Size? = none,
   // What the caller gave to `Scan.new`.
@@ -109,6 +111,18 @@ pub type Scan {
         or schedule.has_had_everything(@curve, account, last_phase, point)
     }
   }
+  // The sweep only runs if it was asked for, and leaves nothing owed behind it.
+  claim if @phase is :sweeping { @given.sweep_back } else { @swept_from == @ledger.accounts.size }
+  claim @swept_from <= @ledger.accounts.size
+  claim if @ledger.current is some(order) { order.point < @swept_from }
+  claim every point in @swept_from..@ledger.accounts.size {
+    schedule.is_finished(@curve, @ledger, :sweeping, point)
+  }
+  claim every answer in @curve.answers {
+    if answer is some(kept) { kept.energy.is_finite() }
+  }
+  // No point has converged on an energy that's clearly lower than the one it keeps.
+  claim agreement.keeps_lowest(@curve, @ledger.accounts)
   // The tolerance, the budgets and the other settings stay what the caller gave.
   claim identical(@tolerance, @given.tolerance)
     and @ledger.point_budget == @given.point_budget
@@ -142,7 +156,15 @@ export fn Scan.new(positions: [F64], settings: Settings) -> Scan fails BadSetup 
   var ledger = Ledger.new(positions.size, point_budget, scan_budget)
   if schedule.find_work(curve, ledger, :filling, 0) is some(request) { ledger.grant(request) }
   watch = Watch.new(patience, curve.margin())
-  Scan { tolerance, sweep_back, curve, ledger, watch, given: proof_only(settings) }
+  Scan {
+    tolerance,
+    sweep_back,
+    curve,
+    ledger,
+    watch,
+    swept_from: positions.size,
+    given: proof_only(settings),
+  }
 }
 
 spec fn are_sound(settings: Settings) -> Bool {
@@ -240,6 +262,16 @@ export fn Scan.report(edit self, round: Int, energy: F64, error: F64) -> Reply f
     }
   }
 
+  // **The sweep** never passes over a point that's owed a start and has rounds left.
+  claim if succeeds
+      and result.verdict is not :working
+      and @phase is :sweeping
+      and @order() is some(next) {
+    every point in next.point + 1..@ledger.accounts.size {
+      schedule.is_finished(@curve, @ledger, :sweeping, point)
+    }
+  }
+
   // A start only counts as solved by a round that passes, and with that round's energy.
   claim every point, account in @ledger.accounts {
     solved = (old @ledger.accounts)[point].solutions
@@ -277,9 +309,8 @@ export fn Scan.report(edit self, round: Int, energy: F64, error: F64) -> Reply f
   trend = @judge(order, reading, rounds_left)
 
   if trend is :settled and order.step is :full {
-    @ledger.note_solved(order.point, Solution { start: order.start, energy })
-    is_kept = @curve.offer(order.point, Answer { energy, error, round }, approach_side(order))
-    @move_on(order.point, has_new_answer: is_kept)
+    is_kept = @offer(order, Answer { energy, error, round })
+    @move_on(order.point)
     return Reply { trend, verdict: if is_kept { :accepted } else { :no_better } }
   }
 
@@ -295,7 +326,7 @@ export fn Scan.report(edit self, round: Int, energy: F64, error: F64) -> Reply f
   }
 
   if trend is :progressing | :settled { @cut_short = order.point }
-  @move_on(order.point, has_new_answer: false)
+  @move_on(order.point)
   Reply { trend, verdict: if @curve.answers[order.point] is none { :gave_up } else { :no_better } }
 }
 
@@ -363,6 +394,17 @@ export fn Scan.jumps_after(self, point: Int) -> Bool {
 // Returns how this point compares with the next one that has an answer, going by the rounds so far.
 // It's none if the point doesn't exist, has no answer, or is the last that has one.
 export fn Scan.agreement_after(self, point: Int) -> Agreement? {
+  claim (result is not none)
+    == (0 <= point < @curve.answers.size
+      and @curve.answers[point] is not none
+      and @curve.answers[point + 1..].any(answer => answer is not none))
+
+  // **Agreement.** Each point has come from the other's present answer to within 1% of the jump
+  // size of its own. If either came out higher than that, they're two solutions.
+  claim if result is some(found) and @curve.neighbor(point, :right) is some(next) {
+    found == agreement.between(@curve, @ledger.accounts, point, next)
+  }
+
   agreement.after(@curve, @ledger.accounts, point)
 }
 
@@ -396,35 +438,89 @@ fn Scan.judge(edit self, order: Order, reading: Reading, rounds_left: Int) -> Tr
   trend
 }
 
+// Takes in a round that passed, and returns whether it's now its point's answer.
+fn Scan.offer(edit self, order: Order, answer: Answer) -> Bool {
+  require order.point < @ledger.accounts.size
+  proved require @ledger.current == order and answer.energy.is_finite()
+
+  spec earlier = (old @curve.answers)[order.point]
+  claim result
+    == if earlier is some(kept) {
+      kept.energy - answer.energy > @curve.jump_size / 100.0
+    } else {
+      true
+    }
+
+  claim identical(
+    @curve.answers,
+    if result {
+      (old @curve.answers).with_item_at(order.point, some(answer))
+    } else {
+      old @curve.answers
+    },
+  )
+  claim every point, now in @ledger.accounts {
+    solved = (old @ledger.accounts)[point].solutions
+    identical(
+      now.solutions,
+      if point == order.point {
+        solved + [Solution { start: order.start, energy: answer.energy }]
+      } else {
+        solved
+      },
+    )
+  }
+
+  spec before = @curve
+  spec accounts = @ledger.accounts
+  @ledger.note_solved(order.point, Solution { start: order.start, energy: answer.energy })
+  is_kept = @curve.offer(order.point, answer, approach_side(order))
+  proof agreement.still_keeps_lowest(
+    before,
+    accounts,
+    @curve,
+    @ledger.accounts,
+    order.point,
+    Solution { start: order.start, energy: answer.energy },
+  )
+
+  // A new answer is a new start for the points above it, as far as the next that has its own.
+  if is_kept and @phase is :sweeping {
+    last_owed = @curve.neighbor(order.point, :right) else (@curve.answers.size - 1)
+    @swept_from = max(@swept_from, last_owed + 1)
+    prove every point in @swept_from..@ledger.accounts.size {
+      schedule.is_finished(@curve, @ledger, :sweeping, point)
+    } by {
+      schedule.stays_swept(before, @curve, @ledger.accounts[point], order.point, last_owed, point)
+    }
+  }
+
+  is_kept
+}
+
 fn approach_side(order: Order) -> Side? {
   :neighbor(saved) = order.start else return none
   if saved.point < order.point { :left } else { :right }
 }
 
 // Begins the next piece of work, or ends the scan.
-fn Scan.move_on(edit self, from: Size, has_new_answer: Bool) {
+fn Scan.move_on(edit self, from: Size) {
   require from < @ledger.accounts.size
 
   claim if @order() is some(next) { next.action.loads_start() }
+  claim if @phase is :sweeping and @order() is some(next) { @swept_from == next.point + 1 }
 
-  // The sweep has finished the points above this one, and only a new answer gives them more to do.
-  // That reaches no further than the next point that has one of its own.
-  last_point = @ledger.accounts.size - 1
-  var work = if @phase is :sweeping {
-    top = if has_new_answer { @curve.neighbor(from, :right) else last_point } else { from }
-    schedule.find_sweep_work(@curve, @ledger, top)
-  } else {
-    schedule.find_work(@curve, @ledger, @phase, from)
-  }
-
+  var work: Request? = none
+  if @phase is not :sweeping { work = schedule.find_work(@curve, @ledger, @phase, from) }
   if work is none and @phase is :filling {
     @phase = :reviewing
     work = schedule.find_work(@curve, @ledger, @phase, 0)
   }
 
-  if work is none and @phase is :reviewing and @sweep_back {
-    @phase = :sweeping
-    work = schedule.find_sweep_work(@curve, @ledger, last_point)
+  if work is none and @phase is :reviewing and @sweep_back { @phase = :sweeping }
+  if @phase is :sweeping {
+    work = schedule.find_sweep_work(@curve, @ledger, @swept_from)
+    if work is some(request) { @swept_from = request.point + 1 }
   }
 
   @watch.reset()

@@ -172,25 +172,48 @@ pub fn find_work(curve: Curve, ledger: Ledger, phase: Phase, near: Size) -> Requ
   none
 }
 
-// Returns the first round of the sweep's next piece of work, at the highest point up to `top` that
+// Returns the first round of the sweep's next piece of work, at the highest point below `end` that
 // has any.
-pub fn find_sweep_work(curve: Curve, ledger: Ledger, top: Size) -> Request? {
-  require curve.answers.size == ledger.accounts.size, top < ledger.accounts.size
+pub fn find_sweep_work(curve: Curve, ledger: Ledger, end: Size) -> Request? {
+  require curve.answers.size == ledger.accounts.size, end <= ledger.accounts.size
 
   claim if result is some(request) {
-    ledger.allows(request) and is_real(request.start, curve, request.point)
+    request.point < end and ledger.allows(request) and is_real(request.start, curve, request.point)
   }
 
-  claim every point in 0..=top {
+  claim every point in 0..end {
     (result is some(request) and point <= request.point)
       or is_finished(curve, ledger, :sweeping, point)
   }
 
-  for point in reverse 0..top + 1 {
+  for point in reverse 0..end {
     if work_at(curve, ledger, :sweeping, point) is some(request) { return request }
   }
 
   none
+}
+
+// A new answer means nothing to a point that has another answer in between.
+pub proof fn stays_swept(
+  before: Curve,
+  after: Curve,
+  account: Account,
+  changed: Size,
+  between: Size,
+  point: Size,
+) {
+  require changed < between < point < before.answers.size, after.answers.size == before.answers.size
+  require after.answers[between] is not none
+  require every at, answer in after.answers {
+    at == changed or identical(answer, before.answers[at])
+  }
+
+  claim if has_had_everything(before, account, :sweeping, point) {
+    has_had_everything(after, account, :sweeping, point)
+  }
+
+  prove after.neighbor(point, :left) == before.neighbor(point, :left)
+  prove after.neighbor(point, :right) == before.neighbor(point, :right)
 }
 
 fn work_at(curve: Curve, ledger: Ledger, phase: Phase, point: Size) -> Request? {
