@@ -86,8 +86,11 @@ pub fn after(curve: Curve, accounts: [Account], point: Int) -> Agreement? {
 
   from_next = Start.neighbor(SavedAnswer { point: next, round: next_answer.round })
   from_point = Start.neighbor(SavedAnswer { point, round: answer.round })
+
+  // The two directions are proved separately.
   proof one_way(curve, accounts, point, next, from_next)
   proof one_way(curve, accounts, next, point, from_point)
+
   if came_out_higher(accounts[point], from_next, answer.energy, curve.margin())
       or came_out_higher(accounts[next], from_point, next_answer.energy, curve.margin()) {
     :two_solutions

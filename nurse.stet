@@ -4,10 +4,10 @@
 // A panic would abort the C program, and lose the calculations that it has done.
 must not panic
 
-import ./agreement { Agreement }
+import ./agreement { Agreement, keeps_lowest, still_keeps_lowest }
 import ./curve { Answer, Curve, Side, are_in_order, find_misplaced }
 import ./jump
-import ./ledger { Ledger, Request, Solution }
+import ./ledger { Ledger, Solution }
 import ./logbook { Entry }
 import ./orders { Order, Step }
 import ./remedy
@@ -122,7 +122,7 @@ pub type Scan {
     if answer is some(kept) { kept.energy.is_finite() }
   }
   // No point has converged on an energy that's clearly lower than the one it keeps.
-  claim agreement.keeps_lowest(@curve, @ledger.accounts)
+  claim keeps_lowest(@curve, @ledger.accounts)
   // The tolerance, the budgets and the other settings stay what the caller gave.
   claim identical(@tolerance, @given.tolerance)
     and @ledger.point_budget == @given.point_budget
@@ -443,46 +443,26 @@ fn Scan.offer(edit self, order: Order, answer: Answer) -> Bool {
   require order.point < @ledger.accounts.size
   proved require @ledger.current == order and answer.energy.is_finite()
 
-  spec earlier = (old @curve.answers)[order.point]
+  spec answers = old @curve.answers
+  spec margin = (old @curve).jump_size / 100.0
   claim result
-    == if earlier is some(kept) {
-      kept.energy - answer.energy > @curve.jump_size / 100.0
-    } else {
-      true
-    }
-
+    == if answers[order.point] is some(kept) { kept.energy - answer.energy > margin } else { true }
   claim identical(
     @curve.answers,
-    if result {
-      (old @curve.answers).with_item_at(order.point, some(answer))
-    } else {
-      old @curve.answers
-    },
+    if result { answers.with_item_at(order.point, some(answer)) } else { answers },
   )
-  claim every point, now in @ledger.accounts {
+  claim every point, account in @ledger.accounts {
     solved = (old @ledger.accounts)[point].solutions
-    identical(
-      now.solutions,
-      if point == order.point {
-        solved + [Solution { start: order.start, energy: answer.energy }]
-      } else {
-        solved
-      },
-    )
+    found = Solution { start: order.start, energy: answer.energy }
+    identical(account.solutions, if point == order.point { solved + [found] } else { solved })
   }
 
   spec before = @curve
   spec accounts = @ledger.accounts
-  @ledger.note_solved(order.point, Solution { start: order.start, energy: answer.energy })
+  solution = Solution { start: order.start, energy: answer.energy }
+  @ledger.note_solved(order.point, solution)
   is_kept = @curve.offer(order.point, answer, approach_side(order))
-  proof agreement.still_keeps_lowest(
-    before,
-    accounts,
-    @curve,
-    @ledger.accounts,
-    order.point,
-    Solution { start: order.start, energy: answer.energy },
-  )
+  proof still_keeps_lowest(before, accounts, @curve, @ledger.accounts, order.point, solution)
 
   // A new answer is a new start for the points above it, as far as the next that has its own.
   if is_kept and @phase is :sweeping {
@@ -490,8 +470,6 @@ fn Scan.offer(edit self, order: Order, answer: Answer) -> Bool {
     @swept_from = max(@swept_from, last_owed + 1)
     prove every point in @swept_from..@ledger.accounts.size {
       schedule.is_finished(@curve, @ledger, :sweeping, point)
-    } by {
-      schedule.stays_swept(before, @curve, @ledger.accounts[point], order.point, last_owed, point)
     }
   }
 
@@ -510,8 +488,12 @@ fn Scan.move_on(edit self, from: Size) {
   claim if @order() is some(next) { next.action.loads_start() }
   claim if @phase is :sweeping and @order() is some(next) { @swept_from == next.point + 1 }
 
-  var work: Request? = none
-  if @phase is not :sweeping { work = schedule.find_work(@curve, @ledger, @phase, from) }
+  var work = if @phase is :sweeping {
+    none
+  } else {
+    schedule.find_work(@curve, @ledger, @phase, from)
+  }
+
   if work is none and @phase is :filling {
     @phase = :reviewing
     work = schedule.find_work(@curve, @ledger, @phase, 0)

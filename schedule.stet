@@ -193,29 +193,6 @@ pub fn find_sweep_work(curve: Curve, ledger: Ledger, end: Size) -> Request? {
   none
 }
 
-// A new answer means nothing to a point that has another answer in between.
-pub proof fn stays_swept(
-  before: Curve,
-  after: Curve,
-  account: Account,
-  changed: Size,
-  between: Size,
-  point: Size,
-) {
-  require changed < between < point < before.answers.size, after.answers.size == before.answers.size
-  require after.answers[between] is not none
-  require every at, answer in after.answers {
-    at == changed or identical(answer, before.answers[at])
-  }
-
-  claim if has_had_everything(before, account, :sweeping, point) {
-    has_had_everything(after, account, :sweeping, point)
-  }
-
-  prove after.neighbor(point, :left) == before.neighbor(point, :left)
-  prove after.neighbor(point, :right) == before.neighbor(point, :right)
-}
-
 fn work_at(curve: Curve, ledger: Ledger, phase: Phase, point: Size) -> Request? {
   require curve.answers.size == ledger.accounts.size, point < ledger.accounts.size
 

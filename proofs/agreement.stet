@@ -44,8 +44,6 @@ proof fn lower_is_nearer(energy: F64, kept: F64, lower: F64, margin: F64) {
   require is_not_below(energy, kept, margin), lower.is_finite(), lower <= kept
 
   claim is_not_below(energy, lower, margin)
-
-  prove lower - energy <= kept - energy
 }
 
 proof fn is_comparable(energy: F64, kept: F64, margin: F64) {
@@ -68,10 +66,6 @@ proof fn one_way(curve: Curve, accounts: [Account], point: Size, source: Size, s
   }
 
   if curve.answers[point] is some(kept) {
-    prove every solution in accounts[point].solutions {
-      is_answer_of(solution.start, curve, source) == (solution.start == start)
-    }
-
     prove every solution in accounts[point].solutions {
       solution.energy - kept.energy <= curve.margin()
         or solution.energy - kept.energy > curve.margin()
