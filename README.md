@@ -1,8 +1,8 @@
 # Stubborn Calculation Nurse
-A library for C programs that calculate a molecule's energy along a chain of shapes. Your program does the mathematics, and reports each round's energy and remaining error. The library recognizes progress, oscillation and stalling, and says whether to carry on, take smaller steps, go back to its start, restart from a neighbor's answer or give up. Where the finished curve jumps, it orders a second approach from the other side, and keeps the lower answer.
+A library for C programs that calculate a molecule's energy along a chain of shapes. Your program does the mathematics, and reports each round's energy and remaining error. The library recognizes progress, oscillation and stalling, and says whether to carry on, take smaller steps, go back to its start, restart from a neighbor's answer or give up. Where the finished curve jumps, it orders a second approach from the other side, and keeps the lower answer. It can also sweep back along the whole curve, and say where two solutions meet.
 
 ## Building it
-This builds the library and runs the demo, which scans a toy molecule that oscillates at short bonds and has two solutions at long ones.
+This builds the library and runs the demo, which scans a toy molecule that oscillates at short bonds and has two solutions at long ones. It sweeps back, and marks each pair of points that isn't `agreed`.
 ```sh
 stet release nurse.stet --lib c -o dist/c
 cc -O2 -iquote dist/c hosts/c/demo.c dist/c/libnurse.a -pthread -lm -o dist/demo
@@ -20,7 +20,8 @@ Ask for an order, run that one round, report it, and ask again. Here an answer i
 int main(void) {
   double shapes[] = {2.0, 2.5, 3.0, 3.5}, saved[4], answer = 0;
   nurse_Settings settings = {
-      .tolerance = 1e-8, .jump_size = 0.01, .point_budget = 200, .scan_budget = 1000, .patience = 8};
+      .tolerance = 1e-8, .jump_size = 0.01, .point_budget = 200, .scan_budget = 1000, .patience = 8,
+      .sweep_back = true};
   nurse_ScanOrBadSetup made = nurse_Scan_new((nurse_F64Slice){shapes, 4}, &settings);
   if (made.kind != nurse_ScanOrBadSetup_ok) return 1;
   nurse_Scan *scan = &made.ok;
@@ -44,6 +45,10 @@ int main(void) {
     if (status.kind == nurse_Status_accepted) printf("%d: %.6f\n", point, status.accepted.energy);
     else printf("%d: no answer\n", point);
     if (nurse_Scan_jumps_after(scan, point)) puts("The curve still jumps here.");
+
+    nurse_AgreementOrNone pair = nurse_Scan_agreement_after(scan, point);
+    if (pair.is_some && pair.value == nurse_Agreement_two_solutions) puts("Two solutions meet here.");
+    if (pair.is_some && pair.value == nurse_Agreement_unchecked) puts("This pair is unchecked.");
   }
   nurse_drop_Scan(scan);
 }
@@ -58,10 +63,23 @@ int main(void) {
 
 NOTES.md says how calculations are judged, and in what order the remedies come.
 
+## Sweeping back
+A smooth curve can be wrong, if the scan follows its first solution past a crossing. With `.sweep_back = true`, as above, a scan that would have ended goes back from its last point to its first. Each point is approached from both of its neighbors' answers, and the first and the last accepted points from a fresh guess too, unless that's been done already. A lower answer is kept and passed on. Your loop needs no change.
+
+**The sweep can double the rounds, or more.** The same budgets pay for it and nothing is held back, so raise both. It's off if you leave it out of the settings' initializer. If you fill the settings in field by field, set it too.
+
+`nurse_Scan_agreement_after(scan, point)` compares an accepted point with the next accepted one. You can ask at any time, with the sweep on or off. There's no result if the point doesn't exist, has no answer, or is the last that has one.
+
+| Result | What it means |
+|-|-|
+| `two_solutions` | One of them converged from the other's present answer on an energy that's higher than its own by more than 1% of `jump_size`. |
+| `agreed` | Each converged from the other's present answer to within 1% of `jump_size` of its own. A jump between them is probably just a coarse grid. |
+| `unchecked` | Neither of those is known. An approach wasn't ordered, didn't converge or ran out of rounds. With the sweep off, most pairs stay so. |
+
 ## Limits
 - **A jump can hide in a bend.** Any slope between those on each side counts as smooth, so `jump_size` isn't the most that can go unseen. Near the minimum of a ten-atom hydrogen chain, in steps of 0.2 bohr, a drop of 0.08 hartree does. Use a finer grid where the curve bends sharply. Two equal jumps in a row aren't seen either.
-- **A smooth curve isn't always the lowest one.** If a scan stays on a higher solution from end to end, there's no jump to find.
-- **One attempt may spend all of a point's budget,** and leave nothing for a rescue or a second approach. A slow one can, and so can one that runs away with its energy falling and its error growing.
+- **A smooth curve isn't always the lowest one.** If a scan stays on a higher solution from end to end, there's no jump to find. The sweep helps, but a lower solution that no start leads to is still missed, so `agreed` doesn't prove that a curve is the lowest.
+- **One attempt may spend all of a point's budget,** and leave nothing for a rescue, a second approach or the sweep. A slow one can, and so can one that runs away with its energy falling and its error growing.
 - **Many thousands of failed points make a scan slow.** The time grows with the square of their number, and 16,000 take about 5 s in all.
 - **The lower energy is always the better answer,** so a scan can't be made to follow an excited state.
 - **A smaller step is the only aid that's ordered.** Any other, such as a level shift, is up to your program, and has to be off whenever the step is `full`.
@@ -79,6 +97,8 @@ For any readings that you report:
 - **Starts.** A restart only names the answer that's now saved for the nearest accepted point on one side.
 - **Answers.** An accepted answer is never lost. It's replaced exactly when a round that could be accepted is lower by more than 1% of `jump_size`.
 - **Stubbornness.** The scan doesn't end while both budgets allow a point another round and it has a remedy left. A point without an answer gets every step size from a fresh guess and from each neighbor's answer. A point beside a jump gets the answer from the other side, with every step size until one converges. A smaller step counts as tried even if it went on from where a larger one left off, as it does unless the calculation broke down or was worse off.
+- **The sweep.** With it on, that stubbornness also covers what the sweep owes: each neighbor's present answer at every point, and a fresh guess at the first and the last accepted ones. When it takes up a point, no higher one is owed a start and has rounds left. The rules on answers, remedies and budgets hold in the sweep too, so it never loses an answer or raises one.
+- **Agreement.** A pair is `two_solutions` exactly when one point has converged, with aids off, from the other's present answer on an energy that's higher than its own by more than 1% of `jump_size`. Otherwise it's `agreed` exactly when each has converged from the other's present answer to within that much of its own, above or below. There's a result for every accepted point but the last, and for no other.
 - **Jumps.** The library finds exactly the jumps that jump.stet defines, in code that's separate from the search. That definition has the same formula, so three things are proved of it as well. They hold for numbers of ordinary size, and jump.stet gives the ranges.
   - If a curve is level apart from one step, that step is a jump exactly when it's over `jump_size`, even at an end or across failed points.
   - Away from the ends, a change is a jump if it's over `jump_size` beyond what the steeper slope beside it would give, with 0.1% allowed for rounding.
@@ -94,5 +114,6 @@ The only checks at run time are on what you pass in: the settings, the positions
 ## What's only tested
 - Telling progress from oscillation and stalling, and switching an aid off early because the error is stuck. Examples come at each limit from both sides, and tests/trends.tests runs generated calculations that converge steadily, swing out or get trapped.
 - The order of the remedies, passing a lower answer along, and which reason is given when several are true. tests/audit.tests checks the first two on generated scans, against its own books, and tests/two_solutions.tests checks that a lower solution is followed to its end.
+- That a scan gives the same orders with the sweep on as with it off, until the sweep begins, and that the sweep orders nothing that isn't owed. The audit gives the same reports to a scan of each kind, and compares their orders and their final answers.
 - That the allowance for bending at the ends of a curve is a sensible one. Examples and a plain model, which the audit also uses, check where the jumps are.
-- The C interface, the demo and the example above. The toy molecule's curve is compared with a plain search on some 540 grids, and on one of 100,000 points. The only real chemistry so far was a trial by hand, with a small Hartree-Fock program for chains of hydrogen atoms.
+- The C interface, the demo and the example above. The toy molecule's curve is compared with a plain search on some 540 grids, and on one of 100,000 points, each with the sweep off and on. A sweep of 100,000 easy points has to take under 5 s. The only real chemistry so far was a trial by hand, with a small Hartree-Fock program for chains of hydrogen atoms, and that was without the sweep.
