@@ -80,7 +80,7 @@ A smooth curve can be wrong, if the scan follows its first solution past a cross
 - **A jump can hide in a bend.** Any slope between those on each side counts as smooth, so `jump_size` isn't the most that can go unseen. Near the minimum of a ten-atom hydrogen chain, in steps of 0.2 bohr, a drop of 0.08 hartree does. Use a finer grid where the curve bends sharply. Two equal jumps in a row aren't seen either.
 - **A smooth curve isn't always the lowest one.** If a scan stays on a higher solution from end to end, there's no jump to find. The sweep helps, but a lower solution that no start leads to is still missed, so `agreed` doesn't prove that a curve is the lowest.
 - **One attempt may spend all of a point's budget,** and leave nothing for a rescue, a second approach or the sweep. A slow one can, and so can one that runs away with its energy falling and its error growing.
-- **Many thousands of failed points make a scan slow.** The time grows with the square of their number, and 16,000 take about 5 s in all.
+- **Many thousands of failed points make a scan slow.** The time grows with the square of their number, and 16,000 take about 5 s in all, or up to twice that with the sweep.
 - **The lower energy is always the better answer,** so a scan can't be made to follow an excited state.
 - **A smaller step is the only aid that's ordered.** Any other, such as a level shift, is up to your program, and has to be off whenever the step is `full`.
 - **There's one tolerance,** and it's for the error that you report. If the energy has to stop changing too, fold that into the error.
