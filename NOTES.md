@@ -1,5 +1,8 @@
 # Notes
 
+## Open questions
+- **May a budget be cut below the rounds that it has already paid for?** The ticket on changing the budgets only refuses a negative one. But they're totals, so such a cut would break rule 3, which is SPEC.md's. I kept the rule, and refuse the cut as `below_rounds_granted`. So once any point has had 90 rounds, the point budget can't go under 90, even for the points to come. To allow it, rule 3 would have to become "no round is granted beyond the budgets in force at the time".
+
 ## Rules that must always hold
 1. A point is accepted only after it meets the original tolerance with temporary aids switched off.
 2. At one point, the same remedy is never tried twice from the same starting answer, whether or not the start is loaded again.
@@ -12,6 +15,9 @@
 9. Given the same reports, turning the sweep on never loses an answer or leaves a higher one.
 10. With the sweep on, the scan doesn't end while a point is owed a start and both budgets allow it a round.
 11. Two points are only `agreed` if each has converged, with aids off, from the other's present answer to within 1% of `jump_size` of its own.
+12. A change of the budgets never alters the waiting order or a saved answer.
+13. A refused change of the budgets changes nothing, not even one of the two.
+14. Setting the budgets to what they already are changes no later order.
 
 ## Other rules
 **Judging a calculation**
@@ -30,7 +36,7 @@
 - A calculation is worse off if its latest round has a larger error than the first round since its start was last loaded, and an energy that's higher by more than 1% of `jump_size`. A change of step or a check with the aid off sets no new first round.
 - Steps of fraction f aim for f/4 of the tolerance before the aid is switched off. It's switched off sooner if the error is within the tolerance and is stuck there, is too slow to reach that aim in time, or has only one round left.
 - If the check with the aid off misses the tolerance, the calculation goes on with full steps, and is judged as usual.
-- A point that was given up on is tried again when it gets a new neighbor, or a neighbor gets a new answer.
+- A point that was given up on is tried again when it gets a new neighbor, or a neighbor gets a new answer, or it has a remedy left and a larger budget gives it rounds.
 
 **Jumps**
 - The curve jumps between two neighbors if their energies differ by more than `jump_size` beyond what any slope between those on either side would give. At an end of the curve, the range runs from the slope before last to the slope that twice the curve's bend there would give. Of three points on their own, each slope is compared with the other, and two points are compared with a level line.
@@ -42,7 +48,7 @@
 - With `sweep_back` on, the sweep begins where the scan would otherwise have ended. A point without an answer stays `pending` until it's over.
 - In the sweep, an accepted point is owed an approach from the answer that's now saved for each neighbor, jump or no jump. The first and the last accepted points are also owed a fresh guess. A failed point is owed each new answer beside it, and once it's rescued it's swept like any other.
 - A start isn't owed if the point has converged from it, or has had every step size from it, at any time in the scan.
-- When the sweep begins, and after each verdict other than `working`, the next order is for the highest-numbered point that's owed something and has rounds left. So the sweep turns back to a neighbor when an answer is replaced.
+- When the sweep begins, and after each verdict other than `working`, the next order is for the highest-numbered point that's owed something and has rounds left. So the sweep turns back to a neighbor when an answer is replaced, and to a point that had run out of rounds when the point budget is raised.
 - At a point, the largest untried step comes first, and then the usual order of starts. An accepted point's work begins with `second_approach`, even from a fresh guess, and goes on like any second approach. When a remedy calls for another start, it's one that the sweep owes.
 
 **Comparing a point with the next accepted one**
@@ -52,6 +58,10 @@
 
 **Budgets**
 - A round counts when it's ordered. A point's budget covers all of its attempts, rescues and second approaches, and nothing is held back for the later ones or for the sweep.
-- A failed point's reason is its own budget if it used all of that. Otherwise it's the scan's budget if it had a remedy left, or if its last one was still working when the rounds ran out.
+- Both budgets can be replaced while an order is waiting. They're totals from the beginning of the scan. That order's report and all that follows go by the new ones, and so does judging whether a calculation will converge in time.
+- A change is refused if the scan is over, otherwise if either budget is negative, and otherwise if the scan or any point has already been granted more rounds than its new budget. The waiting order counts.
+- A point that gets rounds again waits its turn. Before the sweep, the search for work begins one point before the last one worked on, goes up the chain, and then starts again from point 0.
+- Such a point gets the remedies that it hasn't had. The calculation that was cut off isn't resumed or repeated, so a point that was cut off in its last remedy has nothing left until there's a new start.
+- A failed point's reason goes by the budgets that the scan ends with. It's its own budget if it used all of that. Otherwise it's the scan's budget if it had a remedy left, or if its last one was still working when the scan's rounds ran out.
 - Otherwise it's `too_slow` if any of its calculations, at any time, was called stalled while each of the `patience` rounds that it was judged on, apart from the first, had a smaller error than the one before. If none was, it's `no_remedy_left`. Being too slow changes no order.
 - Points are taken in order, so if the scan's budget is too small, the last ones get no rounds.
