@@ -27,6 +27,8 @@ pub type Ledger {
   pub readonly scan_budget: Budget,
   pub readonly accounts: List<Account>,
   pub readonly granted: Int = 0,
+  // The most rounds that any one point has had.
+  pub readonly most_rounds: Int = 0,
   // The order that's waiting for its report.
   pub readonly current: Order? = none,
   // Every order so far.
@@ -38,6 +40,8 @@ pub type Ledger {
     account.rounds == @history.count(order => order.point == point)
       and account.rounds <= @point_budget
   }
+  claim every account in @accounts { account.rounds <= @most_rounds }
+  claim @most_rounds == 0 or any account in @accounts { account.rounds == @most_rounds }
   claim every i, order in @history { order.round == i + 1 and order.point < @accounts.size }
   claim if @current is some(order) { @granted > 0 and order == @history[@granted - 1] }
   // **No repeats.**
@@ -145,9 +149,18 @@ pub fn Ledger.grant(edit self, request: Request) {
   order = Order { round: @granted + 1, point, action, start, step }
   @granted += 1
   @accounts[point].rounds += 1
+  @most_rounds = max(@most_rounds, @accounts[point].rounds)
   if action.is_remedy() { @accounts[point].attempts.push(Attempt { start, step }) }
   @current = order
   @history = proof_only(@history + [order])
+}
+
+// Replaces both budgets, and returns true, unless either is less than it has already paid for.
+pub fn Ledger.set_budgets(edit self, point_budget: Budget, scan_budget: Budget) -> Bool {
+  if point_budget < @most_rounds or scan_budget < @granted { return false }
+  @point_budget = point_budget
+  @scan_budget = scan_budget
+  true
 }
 
 pub fn Ledger.note_solved(edit self, point: Size, solution: Solution) {
