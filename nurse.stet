@@ -44,12 +44,18 @@ pub type BadReport =
   | wrong_round  // No order with that number is waiting, as when a round is reported twice.
   | negative_error
 
+// Why new budgets were refused. The scan is then as it was. The first reason that applies is given.
+pub type BadBudgets =
+  | scan_over  // No order is waiting, and a scan that's over stays over.
+  | negative
+  | below_rounds_granted  // A point or the scan has had more rounds, counting the waiting order.
+
 // What a round means for its point.
 pub type Verdict =
   | working    // The next order is for the same point.
   | accepted   // Save this round's answer as the point's own, in place of any earlier one.
   | no_better  // A second approach found nothing lower, so the saved answer stands.
-  | gave_up    // The point has no answer, unless a neighbor's later success brings it back.
+  | gave_up    // The point has no answer, unless a new start or a larger budget brings it back.
 
 pub data Reply { trend: Trend, verdict: Verdict }
 
@@ -83,7 +89,7 @@ pub type Scan {
   swept_from: Size,
   // The latest point that ran out of rounds while its calculation was going well.
   cut_short: Size? = none,
-  // What the caller gave to `Scan.new`.
+  // What the caller gave to `Scan.new`, with the budgets that were last set.
   given: ProofOnly<Settings>,
   // Every round that has been reported.
   log: ProofOnly<List<Entry>> = proof_only([]),
@@ -328,6 +334,24 @@ export fn Scan.report(edit self, round: Int, energy: F64, error: F64) -> Reply f
   if trend is :progressing | :settled { @cut_short = order.point }
   @move_on(order.point)
   Reply { trend, verdict: if @curve.answers[order.point] is none { :gave_up } else { :no_better } }
+}
+
+// Replaces both budgets of a running scan, with higher or lower ones. They're totals from the
+// beginning of the scan. The waiting order stays, and its report goes by the new budgets.
+export fn Scan.set_budgets(edit self, point_budget: Int, scan_budget: Int) fails BadBudgets {
+  if @ledger.current is none { fail :scan_over }
+  if point_budget < 0 or scan_budget < 0 { fail :negative }
+
+  frees_a_point =
+    @ledger.most_rounds == @ledger.point_budget and point_budget > @ledger.point_budget
+  if not @ledger.set_budgets(point_budget, scan_budget) { fail :below_rounds_granted }
+  @given = proof_only(Settings { ..@given, point_budget, scan_budget })
+
+  // No point is out of rounds any more, and the sweep may have passed some that were.
+  if frees_a_point {
+    @cut_short = none
+    @swept_from = @ledger.accounts.size
+  }
 }
 
 // Returns where a point stands, or none if there's no such point.

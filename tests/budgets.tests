@@ -1,0 +1,194 @@
+// Changes the budgets of small scans as they run, and checks the rounds and outcomes that follow.
+
+import ../nurse { Outcome, Reason, Scan, Settings, Status, Verdict }
+import ../orders { Action, Order, Step }
+import ../trend { Trend }
+
+const usual = Settings {
+  tolerance: 1e-8,
+  jump_size: 0.01,
+  point_budget: 1000,
+  scan_budget: 1000,
+  patience: 8,
+}
+
+// `from` is the point that a round started from, or none for a fresh guess.
+data Round { point: Int, from: Int?, action: Action, step: Step, verdict: Verdict }
+
+fn scan_of(count: Size, settings: Settings = usual) -> Scan {
+  Scan.new(List.filled_by(count, i => F64(i)), settings)
+}
+
+fn source(order: Order) -> Int? {
+  if order.start is :neighbor(saved) { saved.point } else { none }
+}
+
+// Reports an energy of 0 and these errors until round `until` is waiting or the scan is over.
+// Returns the rounds that it reported.
+fn run(edit scan: Scan, error_of: fn(Order) -> F64, until: Int? = none) -> List<Round> {
+  var rounds = List<Round>()
+  while scan.order() is some(order) and order.round != until {
+    Order { point, action, step, .. } = order
+    verdict = scan.report(order.round, 0.0, error_of(order)).verdict
+    rounds.push(Round { point, from: source(order), action, step, verdict })
+  }
+
+  rounds
+}
+
+fn status(scan: Scan, point: Int) -> Status {
+  (scan.outcome(point) else panic("no such point")).status
+}
+
+fn failed(reason: Reason, rounds: Int) -> Outcome { Outcome { status: :failed(reason), rounds } }
+
+fn easy(_order: Order) -> F64 { 0.0 }
+
+test "a scan budget that's raised in the last round lets the scan go on" {
+  var scan = scan_of(4, Settings { ..usual, scan_budget: 2 })
+  _ = run(edit scan, easy, until: 2)
+  scan.set_budgets(1000, 4)
+  _ = run(edit scan, easy)
+  expect scan.rounds_granted() == 4 and status(scan, each(0..4)) is :accepted(_)
+}
+
+test "a scan that's over stays over, whatever the new budgets are" {
+  var scan = scan_of(4, Settings { ..usual, scan_budget: 2 })
+  _ = run(edit scan, easy)
+  expect scan.set_budgets(1000, each(2000, 2, 1, -1)) fails :scan_over
+  expect scan.order() is none and scan.outcome(each(2, 3)) == failed(:scan_budget_spent, 0)
+}
+
+test "a lowered scan budget leaves the waiting order, and ends the scan early" {
+  var scan = scan_of(4)
+  _ = run(edit scan, easy, until: 2)
+  waiting = scan.order()
+  scan.set_budgets(1000, 3)
+  expect scan.order() == waiting and waiting?.round == 2
+  _ = run(edit scan, easy)
+  expect status(scan, each(0..3)) is :accepted(_)
+  expect scan.outcome(3) == failed(:scan_budget_spent, 0)
+}
+
+fn five_rounds(order: Order) -> F64 { [0.1, 0.01, 0.001, 0.0001, 0.0][order.round - 1] }
+
+test "a point carries on if its budget is raised in its last round" {
+  var scan = scan_of(1, Settings { ..usual, point_budget: 3 })
+  _ = run(edit scan, five_rounds, until: 3)
+  scan.set_budgets(5, 1000)
+  expect run(edit scan, five_rounds).map(round => (round.action, round.verdict))
+    == [(:carry_on, :working), (:carry_on, :working), (:carry_on, :accepted)]
+}
+
+test "a point stops at a lowered budget, and blames it" {
+  var scan = scan_of(1)
+  _ = run(edit scan, five_rounds, until: 2)
+  scan.set_budgets(4, 1000)
+  expect run(edit scan, five_rounds).map(round => round.verdict) == [:working, :working, :gave_up]
+  expect scan.outcome(0) == failed(:point_budget_spent, 4)
+}
+
+test "the waiting round is judged by the time that the new budgets leave" {
+  // After eight rounds, it needs 168 more.
+  (before, after, expected) = each((175, 176, Trend.progressing), (176, 175, Trend.stalled))
+  var scan = scan_of(1, Settings { ..usual, point_budget: before, scan_budget: before })
+  _ = run(edit scan, order => (0.9).powi(order.round - 1), until: 8)
+  (point_budget, scan_budget) = each((after, 1000), (1000, after))
+  scan.set_budgets(point_budget, scan_budget)
+  expect scan.report(8, 0.0, (0.9).powi(7)).trend == expected
+}
+
+fn needs_point_2(order: Order) -> F64 {
+  if order.point == 1 and source(order) != 2 { F64.nan() } else { 0.0 }
+}
+
+test "a point that had run out of rounds is rescued with its new ones" {
+  var scan = scan_of(3, Settings { ..usual, point_budget: 2 })
+  expect run(edit scan, needs_point_2, until: 4)[2].verdict == :gave_up
+  scan.set_budgets(3, 1000)
+  expect run(edit scan, needs_point_2) == [
+    Round { point: 2, from: 0, action: :begin, step: :full, verdict: :accepted },
+    Round { point: 1, from: 2, action: :restart, step: :full, verdict: :accepted },
+  ]
+}
+
+test "the sweep turns back to a point that it had left without rounds" {
+  var scan = scan_of(3, Settings { ..usual, point_budget: 2, sweep_back: true })
+  early = run(edit scan, order => if order.round == 4 { F64.nan() } else { 0.0 }, until: 6)
+  approach = Round {
+    point: 2,
+    from: none,
+    action: :second_approach,
+    step: :full,
+    verdict: :no_better,
+  }
+
+  expect early[3..] == [approach, Round { ..approach, point: 1, from: 2 }]
+
+  var expected: List<Round> = [Round { ..approach, point: 0, from: 1 }]
+  if each(true, false) {
+    scan.set_budgets(3, 1000)
+    expected.push(Round { ..approach, step: :half })
+  }
+
+  expect run(edit scan, easy) == expected
+}
+
+fn hopeless_first(order: Order) -> F64 {
+  if order.point == 0 { F64.nan() } else { 0.0 }
+}
+
+test "a point that's taken up again gets its remedies, and doesn't blame a budget with rounds left" {
+  var scan = scan_of(2, Settings { ..usual, point_budget: 5 })
+  expect run(edit scan, hopeless_first, until: 6)[4].verdict == :gave_up
+  scan.set_budgets(20, 1000)
+  rounds = run(edit scan, hopeless_first)[1..]
+  expect rounds.map(round => (round.point, round.action, round.from, round.step))
+    == Step.all.map(step => (0, Action.restart, some(1), step))
+  expect scan.outcome(0) == failed(:no_remedy_left, 10)
+}
+
+// Only round 5 doesn't break down, and that's point 0's last remedy.
+fn late_hope(order: Order) -> F64 {
+  if order.round == 5 { 0.1 } else { F64.nan() }
+}
+
+test "a point that its old budget cut off in its last remedy doesn't blame the scan's" {
+  var scan = scan_of(2, Settings { ..usual, point_budget: 5 })
+  expect run(edit scan, late_hope, until: 6)[4].verdict == :gave_up
+  scan.set_budgets(20, each(1000, 7))
+  _ = run(edit scan, late_hope)
+  expect scan.outcome(0) == failed(:no_remedy_left, 5)
+}
+
+test "a failed point blames a budget that was later lowered to the rounds it had" {
+  var scan = scan_of(2)
+  _ = run(edit scan, hopeless_first, until: 6)
+  scan.set_budgets(5, 1000)
+  _ = run(edit scan, hopeless_first)
+  expect scan.outcome(0) == failed(:point_budget_spent, 5)
+}
+
+test "a negative budget is refused, and the other one isn't changed either" {
+  var scan = scan_of(4)
+  expect scan.set_budgets(-1, 2) fails :negative
+  _ = run(edit scan, easy, until: 2)
+  expect scan.set_budgets(each(1000, 0), -1) fails :negative
+  _ = run(edit scan, easy)
+  expect scan.rounds_granted() == 4 and status(scan, each(0..4)) is :accepted(_)
+}
+
+test "a budget can be cut to the rounds that it has paid for, and no further" {
+  // Point 0 has had five rounds, and the waiting order is point 1's first.
+  var scan = scan_of(2)
+  _ = run(edit scan, hopeless_first, until: 6)
+  if each(true, false) {
+    scan.set_budgets(5, 6)
+    expect run(edit scan, hopeless_first).map(round => round.verdict) == [:accepted]
+  } else {
+    (point_budget, scan_budget) = each((4, 7), (6, 5), (0, 0))
+    expect scan.set_budgets(point_budget, scan_budget) fails :below_rounds_granted
+    _ = run(edit scan, hopeless_first)
+    expect scan.outcome(0) == failed(:no_remedy_left, 10)
+  }
+}
