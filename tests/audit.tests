@@ -4,7 +4,7 @@
 import random
 import ../agreement { Agreement }
 import ../curve { Answer }
-import ../nurse { Reply, Scan, Settings }
+import ../nurse { BadBudgets, Reply, Scan, Settings }
 import ../orders { Order, SavedAnswer, Start, Step }
 import ./plain_jumps { plain_jumps }
 
@@ -196,6 +196,10 @@ fn Books.check_ending(self, scan: Scan, settings: Settings) {
       outcome.status is :failed(_)
     }
 
+    if outcome.status is :failed(reason) {
+      expect (reason == :point_budget_spent) == (@rounds[point] == settings.point_budget)
+    }
+
     if @rounds[point] == settings.point_budget or @rounds.sum() == settings.scan_budget { continue }
 
     if outcome.status is :failed(reason) {
@@ -225,8 +229,51 @@ fn grid(count: PointCount, edit rng: random.Rng) -> List<F64> {
   positions
 }
 
-fn audit(count: PointCount, point_budget: Int, scan_budget: Int, sweep_back: Bool, seed: u64) {
-  settings = Settings { tolerance, jump_size, point_budget, scan_budget, patience: 4, sweep_back }
+// Returns a budget to ask for, which is often the present one or close to the rounds already spent.
+fn draw_budget(present: Int, spent: Int, edit rng: random.Rng) -> Int {
+  match rng.below(8) {
+    0 | 1 | 2 => present
+    3 => spent - 1 + rng.below(4)
+    4 => rng.below(3) - 1
+    else => spent + rng.below(60)
+  }
+}
+
+// Asks for new budgets while an order is waiting, and puts them in `settings` if they're taken.
+fn Books.change_budgets(self, edit scan: Scan, edit settings: Settings, edit rng: random.Rng) {
+  most = @rounds.max() else panic("there are no points")
+  point_budget = draw_budget(settings.point_budget, most, edit rng)
+  scan_budget = draw_budget(settings.scan_budget, @rounds.sum(), edit rng)
+
+  if min(point_budget, scan_budget) < 0 {
+    expect scan.set_budgets(point_budget, scan_budget) fails BadBudgets.negative
+  } else if point_budget < most or scan_budget < @rounds.sum() {
+    expect scan.set_budgets(point_budget, scan_budget) fails BadBudgets.below_rounds_granted
+  } else {
+    scan.set_budgets(point_budget, scan_budget)
+    settings = Settings { ..settings, point_budget, scan_budget }
+  }
+
+  expect scan.order() == @last
+}
+
+fn audit(
+  count: PointCount,
+  point_budget: Int,
+  scan_budget: Int,
+  sweep_back: Bool,
+  seed: u64,
+  changes_budgets: Bool = false,
+) {
+  var settings = Settings {
+    tolerance,
+    jump_size,
+    point_budget,
+    scan_budget,
+    patience: 4,
+    sweep_back,
+  }
+
   var rng = random.new(seed)
   positions = grid(count, edit rng)
   var scan = Scan.new(positions, settings)
@@ -244,6 +291,13 @@ fn audit(count: PointCount, point_budget: Int, scan_budget: Int, sweep_back: Boo
   while scan.order() is some(order) {
     books.check_choice(order, settings)
     books.check_order(order, settings)
+    if changes_budgets and rng.below(8) == 0 {
+      books.change_budgets(edit scan, edit settings, edit rng)
+      if not books.is_sweeping {
+        unswept.set_budgets(settings.point_budget, settings.scan_budget)
+      }
+    }
+
     if order.action is not :carry_on {
       (mood, level, age) = (Mood.all[rng.below(Mood.all.size)], F64(rng.below(4)), rng.below(2))
     }
@@ -289,6 +343,7 @@ fn audit(count: PointCount, point_budget: Int, scan_budget: Int, sweep_back: Boo
     if verdict is :gave_up | :no_better { expect (verdict == :gave_up) == (earlier is none) }
   }
 
+  expect scan.set_budgets(settings.point_budget + 1, settings.scan_budget + 1) fails :scan_over
   expect scan.rounds_granted() == books.rounds.sum()
   books.check_ending(scan, settings)
 
@@ -315,4 +370,17 @@ test "the rules hold through long scans" (seed: u64) {
 
 test "the rules hold through long sweeps" (seed: u64) {
   audit(7, 200, 1000, sweep_back: true, seed: seed)
+}
+
+test "the rules hold while the budgets change" (
+  count: PointCount,
+  point_budget: PointBudget,
+  scan_budget: ScanBudget,
+  seed: u64,
+) {
+  audit(count, point_budget, scan_budget, each(false, true), seed, changes_budgets: true)
+}
+
+test "the rules hold when points keep running out of rounds and getting more" (seed: u64) {
+  audit(7, 3, 1000, each(false, true), seed, changes_budgets: true)
 }
