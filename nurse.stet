@@ -99,6 +99,10 @@ pub type Scan {
   claim if @cut_short is some(point) {
     point < @ledger.accounts.size and @ledger.rounds_left(point) == 0
   }
+  // If the scan has gone on, it was the point's own budget that ran out.
+  claim if @cut_short is some(point) and @ledger.current is not none {
+    @ledger.accounts.get(point)?.rounds == @ledger.point_budget
+  }
   // What the scan remembers of earlier rounds is what was reported.
   claim identical(@first_reading, logbook.first_since_load(@log))
   claim logbook.ends_with(@log, @watch.window)
@@ -122,14 +126,14 @@ pub type Scan {
   claim @swept_from <= @ledger.accounts.size
   claim if @ledger.current is some(order) { order.point < @swept_from }
   claim every point in @swept_from..@ledger.accounts.size {
-    schedule.is_finished(@curve, @ledger, :sweeping, point)
+    schedule.is_swept(@curve, @ledger, point)
   }
   claim every answer in @curve.answers {
     if answer is some(kept) { kept.energy.is_finite() }
   }
   // No point has converged on an energy that's clearly lower than the one it keeps.
   claim keeps_lowest(@curve, @ledger.accounts)
-  // The tolerance, the budgets and the other settings stay what the caller gave.
+  // The tolerance, the budgets and the other settings are what the caller last gave.
   claim identical(@tolerance, @given.tolerance)
     and @ledger.point_budget == @given.point_budget
     and @ledger.scan_budget == @given.scan_budget
@@ -331,14 +335,43 @@ export fn Scan.report(edit self, round: Int, energy: F64, error: F64) -> Reply f
     return Reply { trend, verdict: :working }
   }
 
-  if trend is :progressing | :settled { @cut_short = order.point }
   @move_on(order.point)
+  if trend is :progressing | :settled { @cut_short = order.point }
   Reply { trend, verdict: if @curve.answers[order.point] is none { :gave_up } else { :no_better } }
 }
 
 // Replaces both budgets of a running scan, with higher or lower ones. They're totals from the
 // beginning of the scan. The waiting order stays, and its report goes by the new budgets.
 export fn Scan.set_budgets(edit self, point_budget: Int, scan_budget: Int) fails BadBudgets {
+  // A change is refused only for these reasons, and then it changes nothing.
+  spec orders = old @ledger.history
+  spec is_running = old @order() is not none
+  spec is_negative = point_budget < 0 or scan_budget < 0
+  spec is_overspent = orders.size > scan_budget or any point in 0..old @ledger.accounts.size {
+    orders.count(order => order.point == point) > point_budget
+  }
+
+  claim (fails :scan_over) == not is_running
+  claim (fails :negative) == (is_running and is_negative)
+  claim (fails :below_rounds_granted) == (is_running and not is_negative and is_overspent)
+  claim if fails { identical(self, old self) }
+
+  // The budgets are the new ones, and the other settings stay.
+  claim if succeeds {
+    identical(@given, Settings { ..old @given, point_budget, scan_budget })
+  }
+
+  // A change never alters the waiting order, a saved answer or the record of earlier rounds.
+  claim @order() == old @order() and identical(@curve, old @curve)
+  claim @ledger.history == orders
+    and identical(@ledger.accounts, old @ledger.accounts)
+    and identical(@log, old @log)
+
+  // Setting the budgets to what they are changes nothing at all, and so no later order.
+  claim if point_budget == old @given.point_budget and scan_budget == old @given.scan_budget {
+    identical(self, old self)
+  }
+
   if @ledger.current is none { fail :scan_over }
   if point_budget < 0 or scan_budget < 0 { fail :negative }
 
@@ -493,7 +526,7 @@ fn Scan.offer(edit self, order: Order, answer: Answer) -> Bool {
     last_owed = @curve.neighbor(order.point, :right) else (@curve.answers.size - 1)
     @swept_from = max(@swept_from, last_owed + 1)
     prove every point in @swept_from..@ledger.accounts.size {
-      schedule.is_finished(@curve, @ledger, :sweeping, point)
+      schedule.is_swept(@curve, @ledger, point)
     }
   }
 

@@ -147,6 +147,12 @@ pub spec fn is_finished(curve: Curve, ledger: Ledger, phase: Phase, point: Size)
     or has_had_everything(curve, ledger.accounts[point], phase, point)
 }
 
+// The sweep has nothing for the point, however many rounds the scan's budget may come to allow.
+pub spec fn is_swept(curve: Curve, ledger: Ledger, point: Size) -> Bool {
+  ledger.accounts[point].rounds == ledger.point_budget
+    or has_had_everything(curve, ledger.accounts[point], :sweeping, point)
+}
+
 // Returns the first round of the next piece of work. The search begins one point before `near`,
 // which a new answer at `near` may have given a fresh chance, and goes once around the chain.
 pub fn find_work(curve: Curve, ledger: Ledger, phase: Phase, near: Size) -> Request? {
