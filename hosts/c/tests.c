@@ -118,6 +118,53 @@ static void test_sweep(void) {
   EXPECT(clock() - began < 5 * CLOCKS_PER_SEC);
 }
 
+static void set_budgets(nurse_Scan *scan, int64_t point_budget, int64_t scan_budget) {
+  nurse_NothingOrBadBudgets set = nurse_Scan_set_budgets(scan, point_budget, scan_budget);
+  EXPECT(set.kind == nurse_NothingOrBadBudgets_ok);
+}
+
+static nurse_BadBudgets refusal(nurse_Scan *scan, int64_t point_budget, int64_t scan_budget) {
+  nurse_NothingOrBadBudgets set = nurse_Scan_set_budgets(scan, point_budget, scan_budget);
+  EXPECT(set.kind == nurse_NothingOrBadBudgets_failed);
+  return set.failed;
+}
+
+static void test_budgets(void) {
+  nurse_Scan scan = new_scan((double[]){0.0, 1.0, 2.0}, 3, &usual);
+  EXPECT(refusal(&scan, INT64_MIN, 1) == nurse_BadBudgets_negative);
+  EXPECT(refusal(&scan, 200, 0) == nurse_BadBudgets_below_rounds_granted);
+  set_budgets(&scan, INT64_MAX, INT64_MAX);
+  report(&scan, 1, 0.0, 0.0);
+
+  // This is how a job that's short of time makes the waiting round its last.
+  set_budgets(&scan, 200, nurse_Scan_rounds_granted(&scan));
+  EXPECT(report(&scan, 2, 0.0, 0.0).verdict == nurse_Verdict_accepted);
+  EXPECT(refusal(&scan, 200, 10000) == nurse_BadBudgets_scan_over);
+  nurse_Status status = nurse_Scan_outcome(&scan, 2).value.status;
+  EXPECT(status.kind == nurse_Status_failed && status.failed == nurse_Reason_scan_budget_spent);
+  nurse_drop_Scan(&scan);
+}
+
+// This takes a small part of a second, unless a change visits every point or restarts the sweep's
+// search for nothing.
+static void test_new_budgets_in_every_round(void) {
+  enum { COUNT = 100000 };
+  static double positions[COUNT];
+  for (int i = 0; i < COUNT; i++) positions[i] = i;
+
+  nurse_Settings settings = usual;
+  settings.sweep_back = true;
+  clock_t began = clock();
+  nurse_Scan scan = new_scan(positions, COUNT, &settings);
+  for (int64_t round = 1; round <= 2 * COUNT; round++) {
+    set_budgets(&scan, 200 + round % 2, round + 1);
+    report(&scan, round, 0.0, 0.0);
+  }
+
+  EXPECT(!nurse_Scan_order(&scan).is_some && clock() - began < 5 * CLOCKS_PER_SEC);
+  nurse_drop_Scan(&scan);
+}
+
 // Finds the toy molecule's lowest energy by trying charges, with no refinement at all.
 static double lowest_energy(double length) {
   double lowest = INFINITY;
@@ -197,6 +244,8 @@ int main(void) {
   test_mistakes();
   test_reasons();
   test_sweep();
+  test_budgets();
+  test_new_budgets_in_every_round();
   test_toy_molecule();
   test_long_scan();
   puts("The C tests passed.");
