@@ -1,5 +1,5 @@
 # Stubborn Calculation Nurse
-A library for C programs that calculate a molecule's energy along a chain of shapes. Your program does the mathematics, and reports each round's energy and remaining error. The library recognizes progress, oscillation and stalling, and says whether to carry on, take smaller steps, go back to its start, restart from a neighbor's answer or give up. Where the finished curve jumps, it orders a second approach from the other side, and keeps the lower answer. It can also sweep back along the whole curve, and say where two solutions meet.
+A library for C programs that calculate a molecule's energy along a chain of shapes. Your program does the mathematics, and reports each round's energy and remaining error. The library recognizes progress, oscillation and stalling, and says whether to carry on, take smaller steps, go back to its start, restart from a neighbor's answer or give up. Where the finished curve jumps, it orders a second approach from the other side, and keeps the lower answer. It can also sweep back along the whole curve, and say where two solutions meet. You can change its budgets while a scan runs.
 
 ## Building it
 This builds the library and runs the demo, which scans a toy molecule that oscillates at short bonds and has two solutions at long ones. It sweeps back, and marks each pair of points that isn't `agreed`.
@@ -76,6 +76,34 @@ A smooth curve can be wrong, if the scan follows its first solution past a cross
 | `agreed` | Each converged from the other's present answer to within 1% of `jump_size` of its own. A jump between them is probably just a coarse grid. |
 | `unchecked` | Neither of those is known. An approach wasn't ordered, didn't converge or ran out of rounds. With the sweep off, most pairs stay so. |
 
+## Changing the budgets
+`nurse_Scan_set_budgets(scan, point_budget, scan_budget)` gives a running scan new budgets, higher or lower. They're totals from the beginning of the scan, and not extra rounds. The waiting order stays as it is, and its report and all that follows go by the new budgets.
+```c
+// Call this when a point is given up on. It returns false if the change is refused.
+bool allow_more_rounds(nurse_Scan *scan) {
+  nurse_NothingOrBadBudgets set = nurse_Scan_set_budgets(scan, 400, 4000);
+  return set.kind == nurse_NothingOrBadBudgets_ok;
+}
+
+// Call this when time is short, with the point budget that you last gave. It makes the waiting
+// round the last.
+bool wind_up(nurse_Scan *scan, int64_t point_budget) {
+  int64_t so_far = nurse_Scan_rounds_granted(scan);
+  return nurse_Scan_set_budgets(scan, point_budget, so_far).kind == nurse_NothingOrBadBudgets_ok;
+}
+```
+**A scan that's over stays over, so raise a budget before you report the last round.** The report that gives up on a point may be the one that ends the scan.
+
+A refused change changes nothing, and its `failed` field has the first of these reasons that applies.
+
+| Reason | What it means |
+|-|-|
+| `scan_over` | No order is waiting. |
+| `negative` | One of the budgets is negative. |
+| `below_rounds_granted` | The scan, or some point, has already been granted more rounds than its new budget. The waiting order counts. `nurse_Scan_rounds_granted` and each outcome's `rounds` say how low you can go. |
+
+A point that had run out of rounds, and now has some, is taken up again in its turn, in the sweep too. It gets the remedies that it hasn't had. **A calculation that was cut off, or called stalled under the old budgets, isn't run again,** since no remedy is tried twice. To let one go on, raise the budget before you report the round that would stop it.
+
 ## Limits
 - **A jump can hide in a bend.** Any slope between those on each side counts as smooth, so `jump_size` isn't the most that can go unseen. Near the minimum of a ten-atom hydrogen chain, in steps of 0.2 bohr, a drop of 0.08 hartree does. Use a finer grid where the curve bends sharply. Two equal jumps in a row aren't seen either.
 - **A smooth curve isn't always the lowest one.** If a scan stays on a higher solution from end to end, there's no jump to find. The sweep helps, but a lower solution that no start leads to is still missed, so `agreed` doesn't prove that a curve is the lowest.
@@ -87,13 +115,14 @@ A smooth curve can be wrong, if the scan follows its first solution past a cross
 
 ## What's proved
 For any readings that you report:
-- **Setup.** A scan is refused exactly when its settings or positions break the rules in the header. After that, they never change.
+- **Setup.** A scan is refused exactly when its settings or positions break the rules in the header. After that, they never change, apart from the budgets that you set.
 - **Acceptance.** A point is accepted only for a round that was ordered with a full step, and that reported a finite energy and an error within the tolerance you first gave. Such a round is always accepted if the point has no answer yet.
 - **Aids.** A smaller step of fraction f is followed by a check with the aid off once the energy is finite and the error is down to f/4 of the tolerance, if a round is left. No check is ordered while the error is outside the tolerance.
 - **Trends.** A calculation carries on unchanged exactly when it's called `progressing` and has a round left. It's called `broken` exactly when its energy or error isn't finite, and no round goes on from there. A check only follows a smaller step.
 - **Remedies.** At one point, no step size is ordered as a remedy twice from the same starting answer, whether or not that's loaded again. Going back to a full step to check an answer isn't a remedy. `smaller_steps` always has a smaller step than the round before, at the same point and from the same start.
 - **Going back.** `smaller_steps` never goes on from a round that's worse off than the first since its start was loaded, which means a larger error and an energy that's higher by more than 1% of `jump_size`. A point that's still `working` only has the same start loaded again after such a round or a breakdown, and that's always a `restart`.
-- **Budgets.** The rounds granted never exceed the budget for a point or for the scan. `rounds_granted` and an outcome's `rounds` count exactly the orders that you were given.
+- **Budgets.** The rounds granted never exceed the present budget for a point or for the scan. `rounds_granted` and an outcome's `rounds` count exactly the orders that you were given.
+- **New budgets.** A change is refused exactly as the table above says, and then it changes nothing. Otherwise both budgets become the ones that you gave, and everything in this list goes by them, so a point that has rounds again and a remedy left is taken up before the scan ends. A change never alters the waiting order or a saved answer. Setting the budgets to what they are changes nothing at all.
 - **Starts.** A restart only names the answer that's now saved for the nearest accepted point on one side.
 - **Answers.** An accepted answer is never lost. It's replaced exactly when a round that could be accepted is lower by more than 1% of `jump_size`.
 - **Stubbornness.** The scan doesn't end while both budgets allow a point another round and it has a remedy left. A point without an answer gets every step size from a fresh guess and from each neighbor's answer. A point beside a jump gets the answer from the other side, with every step size until one converges. A smaller step counts as tried even if it went on from where a larger one left off, as it does unless the calculation broke down or was worse off.
@@ -103,17 +132,17 @@ For any readings that you report:
   - If a curve is level apart from one step, that step is a jump exactly when it's over `jump_size`, even at an end or across failed points.
   - Away from the ends, a change is a jump if it's over `jump_size` beyond what the steeper slope beside it would give, with 0.1% allowed for rounding.
   - Away from the ends, a slope that's between those on each side is never a jump.
-- **Verdicts and reasons.** `working` is followed by an order for the same point, `no_better` leaves a point with its answer, and `gave_up` is only said of one with none. A point only fails once the scan is over. The budget that it blames is really spent, and both `no_remedy_left` and `too_slow` mean that every remedy was ordered. Of those two, it's `too_slow` exactly when the point was at some time called `stalled` while its error fell through all of the last `patience` rounds.
+- **Verdicts and reasons.** `working` is followed by an order for the same point, `no_better` leaves a point with its answer, and `gave_up` is only said of one with none. A point only fails once the scan is over. The budget that it blames is really spent, as it stands when the scan ends, and both `no_remedy_left` and `too_slow` mean that every remedy was ordered. Of those two, it's `too_slow` exactly when the point was at some time called `stalled` while its error fell through all of the last `patience` rounds.
 - **Mistakes.** A report is refused only if it's for the wrong round or has a negative error, and then it changes nothing.
 - **Panics.** No call panics, given values of the header's types and enough memory.
 
 The proofs are about the Stet source. They stop at the orders and the reports, so they can't tell whether your program ran the step that was ordered, or saved the right answer. The header from the command above lists the exported calls' claims as proved, and test/hosts.sh checks that. One from `stet build` calls them all unproved, since that command runs no proofs.
 
-The only checks at run time are on what you pass in: the settings, the positions, each report, and that an enum's value is one of the header's.
+The only checks at run time are on what you pass in: the settings, the positions, each report, new budgets, and that an enum's value is one of the header's.
 
 ## What's only tested
-- Telling progress from oscillation and stalling, and switching an aid off early because the error is stuck. Examples come at each limit from both sides, and tests/trends.tests runs generated calculations that converge steadily, swing out or get trapped.
-- The order of the remedies, passing a lower answer along, and which reason is given when several are true. tests/audit.tests checks the first two on generated scans, against its own books, and tests/two_solutions.tests checks that a lower solution is followed to its end.
+- Telling progress from oscillation and stalling, by the rounds that the latest budgets leave, and switching an aid off early because the error is stuck. Examples come at each limit from both sides, and tests/trends.tests runs generated calculations that converge steadily, swing out or get trapped.
+- The order of the remedies, passing a lower answer along, and which reason is given when several are true. tests/audit.tests checks the first two on generated scans, against its own books, with fixed budgets and with ones that change, and tests/two_solutions.tests checks that a lower solution is followed to its end.
 - That a scan gives the same orders with the sweep on as with it off, until the sweep begins, and that the sweep orders nothing that isn't owed. The audit gives the same reports to a scan of each kind, and compares their orders and their final answers.
 - That the allowance for bending at the ends of a curve is a sensible one. Examples and a plain model, which the audit also uses, check where the jumps are.
-- The C interface, the demo and the example above. The toy molecule's curve is compared with a plain search on some 540 grids, and on one of 100,000 points, each with the sweep off and on. A sweep of 100,000 easy points has to take under 5 s. The only real chemistry so far was a trial by hand, with a small Hartree-Fock program for chains of hydrogen atoms, and that was without the sweep.
+- The C interface, the demo and the first example above. The toy molecule's curve is compared with a plain search on some 540 grids, and on one of 100,000 points, each with the sweep off and on. A sweep of 100,000 easy points has to take under 5 s, even with new budgets in every round. The two functions that change the budgets above are only compiled. The only real chemistry so far was a trial by hand, with a small Hartree-Fock program for chains of hydrogen atoms, and that was without the sweep.

@@ -35,7 +35,7 @@ diff dist/marks.txt - <<EOF
 16: two solutions meet here
 EOF
 
-# Callers copy README.md's example, so it has to find its square roots.
+# Callers copy README.md's C, so it all has to compile, and its program has to find its square roots.
 awk '/^```/ { is_c = $0 == "```c"; next } is_c' README.md > dist/readme.c
 compile readme dist/readme.c
 dist/readme > dist/readme.txt
