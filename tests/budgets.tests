@@ -148,6 +148,14 @@ test "a point that's taken up again gets its remedies, and doesn't blame a budge
   expect scan.outcome(0) == failed(:no_remedy_left, 10)
 }
 
+test "a point that's far behind the waiting order gets its new rounds after the points ahead" {
+  var scan = scan_of(5, Settings { ..usual, point_budget: 1 })
+  _ = run(edit scan, hopeless_first, until: 3)
+  scan.set_budgets(2, 1000)
+  expect run(edit scan, easy).map(round => (round.point, round.verdict))
+    == [(2, :accepted), (3, :accepted), (4, :accepted), (0, :accepted)]
+}
+
 // Only round 5 doesn't break down, and that's point 0's last remedy.
 fn late_hope(order: Order) -> F64 {
   if order.round == 5 { 0.1 } else { F64.nan() }
