@@ -58,7 +58,7 @@ int main(void) {
 - **Report the error of the whole proposed change,** before it's scaled by the step.
 - **Report NaN** if a round breaks down.
 - **Look at the end for failed points and remaining jumps.** A second approach is paid for from the same budgets, so leave room in them.
-- **Try larger budgets on a point that fails as `too_slow`.** It has had every remedy, but one of its calculations was called stalled while its error was still falling in every round. That's a hint and no promise, since an error can also level off. A slow calculation whose error falls unevenly can still end as `no_remedy_left`.
+- **Run the scan again with larger budgets if a point fails as `too_slow`.** It has had every remedy, but one of its calculations was called stalled while its error was still falling in every round. That's a hint and no promise, since an error can also level off. A slow calculation whose error falls unevenly can still end as `no_remedy_left`, and so can one that a budget cut off before you raised it.
 - Use a scan from one thread at a time, and drop it once. Running out of memory aborts the process, unless you use the header's `nurse_TRY`, and even then the scan is lost.
 
 NOTES.md says how calculations are judged, and in what order the remedies come.
@@ -120,23 +120,29 @@ For any readings that you report:
 - **Aids.** A smaller step of fraction f is followed by a check with the aid off once the energy is finite and the error is down to f/4 of the tolerance, if a round is left. No check is ordered while the error is outside the tolerance.
 - **Trends.** A calculation carries on unchanged exactly when it's called `progressing` and has a round left. It's called `broken` exactly when its energy or error isn't finite, and no round goes on from there. A check only follows a smaller step.
 - **Remedies.** At one point, no step size is ordered as a remedy twice from the same starting answer, whether or not that's loaded again. Going back to a full step to check an answer isn't a remedy. `smaller_steps` always has a smaller step than the round before, at the same point and from the same start.
-- **Going back.** `smaller_steps` never goes on from a round that's worse off than the first since its start was loaded, which means a larger error and an energy that's higher by more than 1% of `jump_size`. A point that's still `working` only has the same start loaded again after such a round or a breakdown, and that's always a `restart`.
+- **Going back.** A round is worse off if, against the first round since its start was loaded, its error is larger and its energy is higher by more than 1% of `jump_size`. `smaller_steps` never goes on from such a round. While a point is `working`, the start that it's on is only loaded again after such a round or a breakdown, and always as a `restart`.
 - **Budgets.** The rounds granted never exceed the present budget for a point or for the scan. `rounds_granted` and an outcome's `rounds` count exactly the orders that you were given.
-- **New budgets.** A change is refused exactly as the table above says, and then it changes nothing. Otherwise both budgets become the ones that you gave, and everything in this list goes by them, so a point that has rounds again and a remedy left is taken up before the scan ends. A change never alters the waiting order or a saved answer. Setting the budgets to what they are changes nothing at all.
-- **Starts.** A restart only names the answer that's now saved for the nearest accepted point on one side.
+- **New budgets.** A change is refused exactly as the table above says, and then it changes nothing. Otherwise both budgets become the ones that you gave, and everything in this list goes by them. A change never alters the waiting order or a saved answer. Setting the budgets to what they are changes nothing at all.
+- **Starts.** Every start is a fresh guess, or the answer that's now saved for the nearest accepted point on one side.
 - **Answers.** An accepted answer is never lost. It's replaced exactly when a round that could be accepted is lower by more than 1% of `jump_size`.
-- **Stubbornness.** The scan doesn't end while both budgets allow a point another round and it has a remedy left. A point without an answer gets every step size from a fresh guess and from each neighbor's answer. A point beside a jump gets the answer from the other side, with every step size until one converges. A smaller step counts as tried even if it went on from where a larger one left off, as it does unless the calculation broke down or was worse off.
-- **The sweep.** With it on, that stubbornness also covers what the sweep owes: each neighbor's present answer at every point, and a fresh guess at the first and the last accepted ones. When it takes up a point, no higher one is owed a start and has rounds left. The rules on answers, remedies and budgets hold in the sweep too, so it never loses an answer or raises one.
+- **Stubbornness.** The scan doesn't end while both budgets allow a point another round and it's owed a remedy. That includes a point that had run out of rounds before you raised its budget.
+  - A point without an answer is owed every step size, from a fresh guess and from each neighbor's answer.
+  - A point beside a jump is owed the answer from the other side, with every step size until one converges.
+  - With the sweep on, every point is owed each neighbor's present answer in the same way, and the first and the last accepted points are owed a fresh guess.
+- **The sweep.** When it takes up a point, no higher-numbered one is owed a remedy and has rounds left. The rules on answers, remedies and budgets hold in the sweep too, so it never loses an answer or raises one.
 - **Agreement.** A pair is `two_solutions` exactly when one point has converged, with aids off, from the other's present answer on an energy that's higher than its own by more than 1% of `jump_size`. Otherwise it's `agreed` exactly when each has converged from the other's present answer to within that much of its own, above or below. There's a result for every accepted point but the last, and for no other.
 - **Jumps.** The library finds exactly the jumps that jump.stet defines, in code that's separate from the search. That definition has the same formula, so three things are proved of it as well. They hold for numbers of ordinary size, and jump.stet gives the ranges.
   - If a curve is level apart from one step, that step is a jump exactly when it's over `jump_size`, even at an end or across failed points.
   - Away from the ends, a change is a jump if it's over `jump_size` beyond what the steeper slope beside it would give, with 0.1% allowed for rounding.
   - Away from the ends, a slope that's between those on each side is never a jump.
-- **Verdicts and reasons.** `working` is followed by an order for the same point, `no_better` leaves a point with its answer, and `gave_up` is only said of one with none. A point only fails once the scan is over. The budget that it blames is really spent, as it stands when the scan ends, and both `no_remedy_left` and `too_slow` mean that every remedy was ordered. Of those two, it's `too_slow` exactly when the point was at some time called `stalled` while its error fell through all of the last `patience` rounds.
+- **Verdicts.** `working` is followed by an order for the same point, and `gave_up` is only said of a point with no answer. `no_better` leaves a point with its answer, but doesn't confirm it, since the second approach may not have converged.
+- **Reasons.** A point only fails once the scan is over. If it blames a budget, that budget is really spent, as it stands when the scan ends. Both `no_remedy_left` and `too_slow` mean that every remedy was tried. Of those two, it's `too_slow` exactly when the point was at some time called `stalled` while its error fell through all of the last `patience` rounds.
 - **Mistakes.** A report is refused only if it's for the wrong round or has a negative error, and then it changes nothing.
 - **Panics.** No call panics, given values of the header's types and enough memory.
 
-The proofs are about the Stet source. They stop at the orders and the reports, so they can't tell whether your program ran the step that was ordered, or saved the right answer. The header from the command above lists the exported calls' claims as proved, and test/hosts.sh checks that. One from `stet build` calls them all unproved, since that command runs no proofs.
+**A remedy counts as tried, and is no longer owed, once it has been ordered for one round.** That's so even if a budget then cut it off, or it was a smaller step that went on from where a larger one left off. So stubbornness and the reasons don't promise that a point had a fair chance, or that it can't be solved. Whether a calculation is rightly called oscillating or stalled is only tested.
+
+The proofs are about the Stet source. They stop at the orders and the reports, so they can't tell whether your program ran the step that was ordered, or saved the right answer. The header from `stet release` lists the exported calls' claims as proved, and test/hosts.sh checks that. One from `stet build` calls them all unproved, since that command runs no proofs.
 
 The only checks at run time are on what you pass in: the settings, the positions, each report, new budgets, and that an enum's value is one of the header's.
 
@@ -145,4 +151,4 @@ The only checks at run time are on what you pass in: the settings, the positions
 - The order of the remedies, passing a lower answer along, and which reason is given when several are true. tests/audit.tests checks the first two on generated scans, against its own books, with fixed budgets and with ones that change, and tests/two_solutions.tests checks that a lower solution is followed to its end.
 - That a scan gives the same orders with the sweep on as with it off, until the sweep begins, and that the sweep orders nothing that isn't owed. The audit gives the same reports to a scan of each kind, and compares their orders and their final answers.
 - That the allowance for bending at the ends of a curve is a sensible one. Examples and a plain model, which the audit also uses, check where the jumps are.
-- The C interface, the demo and the first example above. The toy molecule's curve is compared with a plain search on some 540 grids, and on one of 100,000 points, each with the sweep off and on. A sweep of 100,000 easy points has to take under 5 s, even with new budgets in every round. The two functions that change the budgets above are only compiled. The only real chemistry so far was a trial by hand, with a small Hartree-Fock program for chains of hydrogen atoms, and that was without the sweep.
+- The C interface, the demo and the first example above. The toy molecule's curve is compared with a plain search on some 540 grids, and on one of 100,000 points, each with the sweep off and on. A sweep of 100,000 easy points has to take under 5 s, even with new budgets in every round. The two functions that change the budgets above are only compiled. The only real chemistry so far has been trials by hand, with small Hartree-Fock programs for chains of hydrogen atoms. REVIEWS.md has the latest.
