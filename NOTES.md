@@ -1,7 +1,7 @@
 # Notes
 
 ## Open questions
-- **May a budget be cut below the rounds that it has already paid for?** The ticket on changing the budgets only refuses a negative one. But they're totals, so such a cut would break rule 3, which is SPEC.md's. I kept the rule, and refuse the cut as `below_rounds_granted`. So once any point has had 90 rounds, the point budget can't go under 90, even for the points to come. To allow it, rule 3 would have to become "no round is granted beyond the budgets in force at the time".
+None.
 
 ## Rules that must always hold
 1. A point is accepted only after it meets the original tolerance with temporary aids switched off.
