@@ -57,7 +57,7 @@ int main(void) {
 - **A `full` step means no aids at all.** Switch off any of your own too, since the library can't see what you really ran.
 - **Report the error of the whole proposed change,** before it's scaled by the step.
 - **Report NaN** if a round breaks down.
-- **Look at the end for failed points and remaining jumps.** A second approach is paid for from the same budgets, so leave room in them.
+- **Look at the end for failed points and remaining jumps.** With the sweep off, any remaining jump is a reason to run again with it on. A second approach is paid for from the same budgets, so leave room in them.
 - **Run the scan again with larger budgets if a point fails as `too_slow`.** It has had every remedy, but one of its calculations was called stalled while its error was still falling in every round. That's a hint and no promise, since an error can also level off. A slow calculation whose error falls unevenly can still end as `no_remedy_left`, and so can one that a budget cut off before you raised it.
 - Use a scan from one thread at a time, and drop it once. Running out of memory aborts the process, unless you use the header's `nurse_TRY`, and even then the scan is lost.
 
@@ -73,7 +73,7 @@ A smooth curve can be wrong, if the scan follows its first solution past a cross
 | Result | What it means |
 |-|-|
 | `two_solutions` | One of them converged from the other's present answer on an energy that's higher than its own by more than 1% of `jump_size`. |
-| `agreed` | Each converged from the other's present answer to within 1% of `jump_size` of its own. A jump between them is probably just a coarse grid. |
+| `agreed` | Each converged from the other's present answer to within 1% of `jump_size` of its own. That doesn't clear a jump between them, since the wrong answer may be one pair away. |
 | `unchecked` | Neither of those is known. An approach wasn't ordered, didn't converge or ran out of rounds. With the sweep off, most pairs stay so. |
 
 ## Changing the budgets
@@ -106,6 +106,7 @@ A point that had run out of rounds, and now has some, is taken up again in its t
 
 ## Limits
 - **A jump can hide in a bend.** Any slope between those on each side counts as smooth, so `jump_size` isn't the most that can go unseen. Near the minimum of a ten-atom hydrogen chain, in steps of 0.2 bohr, a drop of 0.08 hartree does. Use a finer grid where the curve bends sharply. Two equal jumps in a row aren't seen either.
+- **A jump may be shown one pair away from the wrong answer.** So with the sweep off, any remaining jump is a reason to run again with it on, even if its pair is `agreed`. An unrestricted chain of eight hydrogen atoms, in steps of 0.25 bohr, ends 0.016 hartree too high at 2 bohr. The only sign is an `agreed` jump between 2.25 and 2.5, and the sweep mends it.
 - **A smooth curve isn't always the lowest one.** If a scan stays on a higher solution from end to end, there's no jump to find. The sweep helps, but a lower solution that no start leads to is still missed, so `agreed` doesn't prove that a curve is the lowest.
 - **One attempt may spend all of a point's budget,** and leave nothing for a rescue, a second approach or the sweep. A slow one can, and so can one that runs away with its energy falling and its error growing.
 - **Many thousands of failed points make a scan slow.** The time grows with the square of their number, and 16,000 take about 5 s in all, or up to twice that with the sweep.

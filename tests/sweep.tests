@@ -211,3 +211,21 @@ test "wherever two solutions cross, the curve ends on the lower, and only that p
     expect pair == if point == last_on_a { :two_solutions } else { :agreed }
   }
 }
+
+// Eight hydrogen atoms, by unrestricted Hartree-Fock, from 1.75 to 2.75 bohr. The lower solution at
+// 2 bohr is only reached from the right.
+fn hydrogen_chain(order: Order, _start: F64?) -> F64 {
+  is_from_right = order.start is :neighbor(source) and source.point > order.point
+  if order.point == 1 and is_from_right { return -4.154520 }
+  [-4.198356, -4.138199, -4.071962, -3.983000, -3.905790][order.point]
+}
+
+test "a jump that's agreed may be one pair away from a wrong answer, which the sweep mends" {
+  before = run(5, unswept, hydrogen_chain)
+  expect before.energies()[1] == -4.138199
+  expect [0, 1, 2, 3].filter(point => before.scan.jumps_after(point)) == [2]
+  expect before.scan.agreement_after(2) == :agreed
+
+  after = run(5, swept, hydrogen_chain)
+  expect after.energies()[1] == -4.154520 and not after.scan.jumps_after(2)
+}
