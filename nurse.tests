@@ -324,7 +324,28 @@ test "the rounds before those that a stall was judged on don't count" {
   expect scan.status(0) == :failed(:too_slow)
 }
 
-test "a falling error isn't too slow if it's called oscillating, or gets its check" {
+test "an oscillation is too slow unless its energy turns twice by over 1% of the jump size" {
+  (energies, reason) = each(
+    ([0.0, 0.0001, 0.0, 0.0001], Reason.too_slow),
+    ([0.0, 0.000101, 0.0, 0.000101], Reason.no_remedy_left),
+    ([0.0, 1.0, 0.0, 0.0001], Reason.too_slow),
+  )
+  var scan = scan_of(1)
+  trends = List.filled_by(4, n => scan.tell(energies[n], (0.99).powi(n)).trend)
+  expect trends[3] == :oscillating
+  for _ in 0..4 { _ = scan.stall() }
+  expect scan.status(0) == :failed(reason)
+}
+
+test "a stall is too slow even if its energy turned once, by any amount" {
+  var scan = scan_of(1)
+  trends = List.filled_by(4, n => scan.tell(F64(n % 3), (0.99).powi(n)).trend)
+  expect trends[3] == :stalled
+  for _ in 0..4 { _ = scan.stall() }
+  expect scan.status(0) == :failed(:too_slow)
+}
+
+test "a falling error isn't too slow if its energy clearly swings, or it gets its check" {
   var scan = scan_of(1)
   trends = List.filled_by(4, n => scan.tell(F64(n % 2), (0.99).powi(n)).trend)
   expect trends[3] == :oscillating

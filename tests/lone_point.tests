@@ -104,3 +104,22 @@ test "a point isn't too slow if its error never fell in all the rounds that it w
   result = run((round, _) => (0.0, errors.get(round - 1) else 0.94), tight)
   expect result.outcome == Outcome { status: :failed(:no_remedy_left), rounds: 40 }
 }
+
+// The error falls by 1% in every round, and the energy is higher by `swing` in odd ones.
+fn slow_with_swing(swing: F64, settings: Settings) -> Run {
+  run((round, _) => (-76.0 + swing * F64(round % 2), 1e-5 * (0.99).powi(round)), settings)
+}
+
+test "noise in the energy changes a slow point's trend, but not its orders or its reason" {
+  (noise, trend) = each((0.0, Trend.stalled), (1e-12, Trend.oscillating))
+  result = slow_with_swing(noise, tight)
+  expect result.trends[each(8, 16, 24, 32, 40)] == trend
+  expect result.changes == only_smaller_steps
+  expect result.outcome == Outcome { status: :failed(:too_slow), rounds: 40 }
+  expect slow_with_swing(noise, usual).outcome.status is :accepted(answer) and answer.round == 688
+}
+
+test "a point whose energy really swings isn't too slow, and a larger budget doesn't help it" {
+  expect slow_with_swing(0.001, each(tight, usual)).outcome
+    == Outcome { status: :failed(:no_remedy_left), rounds: 40 }
+}
