@@ -24,11 +24,32 @@ pub spec fn ends_worse_off(log: [Entry], jump_size: F64) -> Bool {
     and latest.reading.energy - first.energy > jump_size / 100.0
 }
 
-// At some time, the point was called stalled while its error was falling.
-pub spec fn was_too_slow(log: [Entry], point: Int, patience: Int) -> Bool {
+// At some time, one of the point's calculations was too slow.
+pub spec fn was_too_slow(log: [Entry], point: Int, patience: Int, jump_size: F64) -> Bool {
   latest = log.last() else return false
-  (latest.order.point == point and latest.trend is :stalled and ends_falling(log, patience))
-    or was_too_slow(log[..log.size - 1], point, patience)
+  (latest.order.point == point and ends_creeping(log, patience, jump_size))
+    or was_too_slow(log[..log.size - 1], point, patience, jump_size)
+}
+
+// The latest round was called stalled or oscillating while the error was falling. An oscillation
+// doesn't count if the energy turned at least twice, by over 1% of the jump size.
+pub spec fn ends_creeping(log: [Entry], patience: Int, jump_size: F64) -> Bool {
+  latest = log.last() else return false
+  ends_falling(log, patience) and match latest.trend {
+    :stalled => true
+    :oscillating => not swings(last_readings(log, patience), jump_size / 100.0)
+    else => false
+  }
+}
+
+pub spec fn last_readings(log: [Entry], count: Int) -> [Reading] {
+  log[max(log.size - max(count, 0), 0)..].map(entry => entry.reading)
+}
+
+// This shares the code that counts the turns, so that's only tested. No real list is too long for
+// it.
+spec fn swings(readings: [Reading], margin: F64) -> Bool {
+  readings.size <= Size.max_items() and trend.swings_clearly(readings, margin)
 }
 
 // Each of the last `count` rounds, apart from their first, has a smaller error than the one before.

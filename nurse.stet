@@ -107,7 +107,7 @@ pub type Scan {
   claim identical(@first_reading, logbook.first_since_load(@log))
   claim logbook.ends_with(@log, @watch.window)
   claim every point, account in @ledger.accounts {
-    account.was_too_slow == logbook.was_too_slow(@log, point, @given.patience)
+    account.was_too_slow == logbook.was_too_slow(@log, point, @given.patience, @given.jump_size)
   }
   // **Real starts.** An order only names the answer that's now saved for another point, with
   // no accepted point in between.
@@ -418,10 +418,10 @@ export fn Scan.outcome(self, point: Int) -> Outcome? {
     }
   }
 
-  // A point that was ever called stalled while its error was falling isn't called hopeless, and no
-  // other point is called too slow.
+  // A point that ever had a calculation that was too slow isn't called hopeless, and no other point
+  // is called too slow.
   claim if result?.status is some(:failed(reason)) and reason is :no_remedy_left | :too_slow {
-    (reason is :too_slow) == logbook.was_too_slow(@log, point, @given.patience)
+    (reason is :too_slow) == logbook.was_too_slow(@log, point, @given.patience, @given.jump_size)
   }
 
   account = try @ledger.accounts.get(point)

@@ -67,7 +67,7 @@ fn diagnose(window: [Reading], goal: Goal, margin: F64) -> Trend {
   gain_per_round = gain / F64(window.size - half)
   gain_needed = error.ln() - goal.error.ln()
   is_in_time = gain_per_round * F64(goal.rounds_left) >= gain_needed
-  if is_in_time and reversals(energy_moves(window, margin)) < 2 { return :progressing }
+  if is_in_time and not swings_clearly(window, margin) { return :progressing }
 
   // Steps that overshoot send the energy up and down, or up as the error grows. The energy may fall
   // at first, while the swing is still small.
@@ -75,6 +75,11 @@ fn diagnose(window: [Reading], goal: Goal, margin: F64) -> Trend {
   has_grown = gain < 0.0 or error > window[window.size - 2].error
   is_climbing = has_grown and moves.last() is some(:up)
   if reversals(moves) >= 2 or is_climbing { :oscillating } else { :stalled }
+}
+
+// Returns true if the energy turns at least twice, by more than the margin.
+pub fn swings_clearly(readings: [Reading], margin: F64) -> Bool {
+  reversals(energy_moves(readings, margin)) >= 2
 }
 
 fn mean_log_error(readings: [Reading]) -> F64 {

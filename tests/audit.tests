@@ -18,7 +18,7 @@ type PointBudget = Int where 0 <= it <= 80
 type ScanBudget = Int where 0 <= it <= 400
 
 // How a made-up calculation behaves until its next remedy.
-type Mood = converge | hover | swing | stick | creep | explode
+type Mood = converge | hover | swing | stick | creep | jitter | lurch | explode
 
 fn reading(mood: Mood, level: F64, age: Int) -> (F64, F64) {
   match mood {
@@ -27,6 +27,8 @@ fn reading(mood: Mood, level: F64, age: Int) -> (F64, F64) {
     :swing => (level + F64(age % 2), 0.5)
     :stick => (level, 0.5)
     :creep => (level, (0.99).powi(age))
+    :jitter => (level + 1e-9 * F64(age % 2), (0.99).powi(age))
+    :lurch => (level + [0.0, 1.0, 0.0, 1e-9, 0.0, 1.0][age % 6], (0.99).powi(age))
     :explode => if age % 2 == 0 { (F64.nan(), 0.0) } else { (level, F64.infinity()) }
   }
 }
@@ -43,7 +45,7 @@ type Books {
   last: Order? = none,
   // The energy and error of each round since a start was loaded.
   readings: List<(F64, F64)> = [],
-  // The points that were called stalled while their errors were falling.
+  // The points that have had a calculation that was too slow.
   slow: Set<Int> = Set(),
   is_reviewing: Bool = false,
   is_sweeping: Bool = false,
@@ -128,6 +130,22 @@ fn Books.has_come_to_harm(self) -> Bool {
   (energy, error) = @readings[@readings.size - 1]
   not (energy + error).is_finite()
     or (error > first_error and energy > first_energy + jump_size / 100.0)
+}
+
+// Returns true if the error fell through the last rounds, and the energy didn't turn twice in them
+// by over 1% of the jump size.
+fn Books.is_creeping(self, patience: Int) -> Bool {
+  judged = @readings.last_items(patience)
+  var turns = 0, direction = 0.0
+  for i in 1..judged.size {
+    if not judged[i].1 < judged[i - 1].1 { return false }
+    change = judged[i].0 - judged[i - 1].0
+    if change.abs() <= jump_size / 100.0 { continue }
+    if change * direction < 0.0 { turns += 1 }
+    direction = change
+  }
+
+  turns < 2
 }
 
 // Checks that an order which loads a start is the one that's due, so that no round is wasted.
@@ -312,10 +330,8 @@ fn audit(
       expect unswept.report(order.round, energy, error) == Reply { trend, verdict }
     }
 
-    if trend == :stalled {
-      errors = books.readings.last_items(settings.patience).map(pair => pair.1)
-      is_falling = every i in 1..errors.size { errors[i] < errors[i - 1] }
-      if is_falling { books.slow.add(order.point) }
+    if trend is :stalled | :oscillating and books.is_creeping(settings.patience) {
+      books.slow.add(order.point)
     }
 
     passes = order.step == :full and error <= tolerance and energy.is_finite()

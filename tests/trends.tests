@@ -58,15 +58,21 @@ test "a steady calculation that the budgets can pay for gets no remedy, and is a
 type SlowPercent = Int where 85 <= it <= 99
 type Budget = Int where 0 <= it <= 400
 
-test "a steady calculation isn't called hopeless, however small its budget is" (
+test "a steady calculation isn't called hopeless, however small its budget or noisy its energy" (
   rate: SlowPercent,
   budget: Budget,
   patience: Patience,
   is_point_budget: Bool,
+  good_places: GoodPlaces,
+  seed: u64,
 ) {
-  var scan = scan_at(:full, budget, patience, is_point_budget), error = 1.0
+  // With the smaller error, the true energy hardly changes and the noise is all that's seen.
+  var error = each(1.0, 1e-5), rng = random.new(seed)
+  noise = each(0.0, (0.1).powi(good_places))
+
+  var scan = scan_at(:full, budget, patience, is_point_budget)
   while scan.order() is some(order) {
-    _ = scan.report(order.round, -76.0 + error * error, error)
+    _ = scan.report(order.round, -76.0 + error * error + noise * rng.float(), error)
     error *= 1.0 - order.step.fraction() * (1.0 - F64(rate) / 100.0)
   }
 
