@@ -11,7 +11,7 @@ None.
 5. An accepted answer is never lost, and is only replaced by one of lower energy.
 6. While there are rounds to pay for it, no failed point is left with a neighbor's answer untried, and no jump is left without an approach from the other side.
 7. `smaller_steps` is never ordered to go on from a round that's worse off than the first round since its start was loaded. `carry_on` may be.
-8. A point that fails as `no_remedy_left` was never called stalled while its error was falling in every round that it was judged on.
+8. A point never fails as `no_remedy_left` if one of its calculations was too slow, as defined below.
 9. Given the same reports, turning the sweep on never loses an answer or leaves a higher one.
 10. With the sweep on, the scan doesn't end while a point is owed a start and both budgets allow it a round.
 11. Two points are only `agreed` if each has converged, with aids off, from the other's present answer to within 1% of `jump_size` of its own.
@@ -26,6 +26,10 @@ None.
 - It's also progressing if its present rate would reach the tolerance in the rounds that both budgets still allow, unless its energy turned at least twice by more than 1% of `jump_size`. With smaller steps, it has to leave a round for the check.
 - Otherwise it's oscillating if its energy turned at least twice, or rose in the last round while its error grew, in that round or from the first half to the second. A change of up to 16 rounding errors (about 4e-15 of the energy) doesn't count.
 - Otherwise it has stalled.
+
+**Being too slow**
+- A calculation is too slow if it's called stalled or oscillating while each of the `patience` rounds that it was judged on, apart from the first, had a smaller error than the one before. The exception is one whose energy turned at least twice in those rounds, by more than 1% of `jump_size` and more than 16 rounding errors.
+- Being too slow changes no trend and no order.
 
 **Remedies**
 - A remedy is a step size (1, 1/2, 1/4, 1/8 or 1/16) from a starting answer. A neighbor's answer that has been replaced counts as a new starting answer.
@@ -63,5 +67,5 @@ None.
 - A point that gets rounds again waits its turn. Before the sweep, the search for work begins one point before the last one worked on, goes up the chain, and then starts again from point 0.
 - Such a point gets the remedies that it hasn't had. The calculation that was cut off isn't resumed or repeated, so a point that was cut off in its last remedy has nothing left until there's a new start.
 - A failed point's reason goes by the budgets that the scan ends with. It's its own budget if it used all of that. Otherwise it's the scan's budget if it had a remedy left, or if its last one was still working when the scan's rounds ran out.
-- Otherwise it's `too_slow` if any of its calculations, at any time, was called stalled while each of the `patience` rounds that it was judged on, apart from the first, had a smaller error than the one before. If none was, it's `no_remedy_left`. Being too slow changes no order.
+- Otherwise it's `too_slow` if any of its calculations, at any time, was too slow. If none was, it's `no_remedy_left`.
 - Points are taken in order, so if the scan's budget is too small, the last ones get no rounds.

@@ -18,7 +18,7 @@ pub data Account {
   rounds: Int,
   attempts: List<Attempt>,
   solutions: List<Solution> = [],
-  // One of its calculations was called stalled while its error was still falling.
+  // One of its calculations may only have needed more rounds.
   was_too_slow: Bool = false,
 }
 

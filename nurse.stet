@@ -65,9 +65,9 @@ pub type Reason =
   | no_remedy_left
   | point_budget_spent
   | scan_budget_spent
-  // Every remedy was ordered, but a calculation was called stalled while its error fell in every
-  // round that it was judged on. It's a hint that larger budgets may help, and no promise, since an
-  // error can also level off.
+  // Every remedy was ordered, but a calculation's error fell in every round that it was judged on,
+  // with no clear swing in its energy. It's a hint that larger budgets may help, and no promise,
+  // since an error can also level off.
   | too_slow
 
 // Where a point stands. One without an answer is `pending` until the scan is over.
@@ -139,6 +139,7 @@ pub type Scan {
     and @ledger.scan_budget == @given.scan_budget
     and identical(@curve.jump_size, @given.jump_size)
     and @watch.patience == @given.patience
+    and identical(@watch.margin, @given.jump_size / 100.0)
     and @sweep_back == @given.sweep_back
 
 // Begins a scan with one point for each position, such as a bond's length or an angle.
@@ -490,8 +491,12 @@ fn Scan.judge(edit self, order: Order, reading: Reading, rounds_left: Int) -> Tr
   if is_stuck and reading.error <= @tolerance { trend = :settled }
 
   if order.action.loads_start() { @first_reading = reading }
-  if trend is :stalled and @watch.is_error_falling() { @ledger.note_too_slow(order.point) }
+  if @watch.is_creeping(trend) { @ledger.note_too_slow(order.point) }
   @log = proof_only(@log + [Entry { order, reading, trend }])
+  prove if trend is :oscillating {
+    identical(@watch.window, logbook.last_readings(@log, @given.patience))
+  }
+
   trend
 }
 

@@ -23,7 +23,7 @@ pub type Patience = Int where it >= min_patience
 // The last `patience` readings of a calculation. A change in energy of up to `margin` may be noise.
 pub type Watch {
   pub readonly patience: Patience,
-  margin: F64,
+  pub readonly margin: F64,
   pub readonly window: List<Reading> = [],
 }
   claim @window.size <= @patience
@@ -46,9 +46,11 @@ pub fn Watch.observe(edit self, reading: Reading, goal: Goal) -> Trend {
   if @window.size < @patience { :progressing } else { diagnose(@window, goal, @margin) }
 }
 
-// Returns true if each reading in the window has a smaller error than the one before it.
-pub fn Watch.is_error_falling(self) -> Bool {
-  every i in 1..@window.size { @window[i].error < @window[i - 1].error }
+// Returns true if a calculation that has just been given this trend may only have needed more
+// rounds. Its error fell in each one, and any swing in its energy may be noise.
+pub fn Watch.is_creeping(self, trend: Trend) -> Bool {
+  (trend is :stalled or (trend is :oscillating and not swings_clearly(@window, @margin)))
+    and every i in 1..@window.size { @window[i].error < @window[i - 1].error }
 }
 
 fn diagnose(window: [Reading], goal: Goal, margin: F64) -> Trend {
