@@ -1,6 +1,6 @@
 // Changes the budgets of small scans as they run, and checks the rounds and outcomes that follow.
 
-import ../nurse { Outcome, Reason, Scan, Settings, Status, Verdict }
+import ../nurse { Outcome, Reason, Reply, Scan, Settings, Status, Verdict }
 import ../orders { Action, Order, Step }
 import ../trend { Trend }
 
@@ -161,12 +161,51 @@ fn late_hope(order: Order) -> F64 {
   if order.round == 5 { 0.1 } else { F64.nan() }
 }
 
-test "a point that its old budget cut off in its last remedy doesn't blame the scan's" {
+test "a point that its old budget cut off in its last remedy is too slow, and blames no budget" {
   var scan = scan_of(2, Settings { ..usual, point_budget: 5 })
   expect run(edit scan, late_hope, until: 6)[4].verdict == :gave_up
   scan.set_budgets(20, each(1000, 7))
   _ = run(edit scan, late_hope)
-  expect scan.outcome(0) == failed(:no_remedy_left, 5)
+  expect scan.outcome(0) == failed(:too_slow, 5)
+}
+
+// Point 0's error halves in every round of its first attempt, and its other remedies break down.
+fn only_first_attempt(order: Order) -> F64 {
+  if order.point == 1 { return 0.0 }
+  if order.start is :fresh_guess and order.step is :full {
+    0.1 / (2.0).powi(order.round)
+  } else {
+    F64.nan()
+  }
+}
+
+test "a point that was cut off while it was converging is too slow once its budget is raised" {
+  var scan = scan_of(2, Settings { ..usual, point_budget: 20 })
+  _ = run(edit scan, only_first_attempt, until: 20)
+  expect scan.report(20, 0.0, 0.1 / (2.0).powi(20))
+    == Reply { trend: :progressing, verdict: :gave_up }
+
+  (budget, last_round, outcome) =
+    each((400, 30, failed(:too_slow, 29)), (20, 21, failed(:point_budget_spent, 20)))
+  scan.set_budgets(budget, 1000)
+  _ = run(edit scan, only_first_attempt)
+  expect scan.rounds_granted() == last_round and scan.outcome(0) == outcome
+
+  var ample = scan_of(2, Settings { ..usual, point_budget: 400 })
+  _ = run(edit ample, only_first_attempt)
+  expect status(ample, 0) is :accepted(answer) and answer.round == 24
+}
+
+test "a point that was cut off before its check is too slow, and one that broke down isn't" {
+  (error, trend, reason) =
+    each((0.0, Trend.settled, Reason.too_slow), (F64.nan(), Trend.broken, Reason.no_remedy_left))
+  var scan = scan_of(2, Settings { ..usual, point_budget: 2 })
+  _ = run(edit scan, hopeless_first, until: 2)
+  expect scan.order()?.step == Step.half
+  expect scan.report(2, 0.0, error) == Reply { trend, verdict: :gave_up }
+  scan.set_budgets(400, 1000)
+  _ = run(edit scan, hopeless_first)
+  expect scan.outcome(0) == failed(reason, 10)
 }
 
 test "a failed point blames a budget that was later lowered to the rounds it had" {
