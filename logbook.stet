@@ -4,7 +4,8 @@ import ./orders { Order }
 import ./trend { Reading, Trend }
 
 // One round as the caller saw it: the order, what was reported, and what that was called.
-pub data Entry { order: Order, reading: Reading, trend: Trend }
+// `rounds_left` is how many more the budgets allowed its point at the time.
+pub data Entry { order: Order, reading: Reading, trend: Trend, rounds_left: Int }
 
 pub spec fn first_since_load(log: [Entry]) -> Reading? {
   latest = try log.last()
@@ -27,8 +28,14 @@ pub spec fn ends_worse_off(log: [Entry], jump_size: F64) -> Bool {
 // At some time, one of the point's calculations was too slow.
 pub spec fn was_too_slow(log: [Entry], point: Int, patience: Int, jump_size: F64) -> Bool {
   latest = log.last() else return false
-  (latest.order.point == point and ends_creeping(log, patience, jump_size))
+  (latest.order.point == point and (is_cut_off(latest) or ends_creeping(log, patience, jump_size)))
     or was_too_slow(log[..log.size - 1], point, patience, jump_size)
+}
+
+// A budget stopped a calculation that was progressing, or had settled with its check still to come.
+spec fn is_cut_off(entry: Entry) -> Bool {
+  entry.rounds_left == 0
+    and (entry.trend is :progressing or (entry.trend is :settled and entry.order.step is not :full))
 }
 
 // The latest round was called stalled or oscillating while the error was falling. An oscillation

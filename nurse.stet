@@ -300,7 +300,8 @@ export fn Scan.report(edit self, round: Int, energy: F64, error: F64) -> Reply f
 
   // The log is exactly the reports that were taken, and what the caller was told of each.
   claim if succeeds and last is some(order) {
-    entry = Entry { order, reading: Reading { energy, error }, trend: result.trend }
+    rounds_left = (old @ledger).rounds_left(order.point)
+    entry = Entry { order, reading: Reading { energy, error }, trend: result.trend, rounds_left }
     identical(@log, old @log + [entry])
   }
 
@@ -479,7 +480,7 @@ export fn Scan.rounds_granted(self) -> Int {
 fn Scan.judge(edit self, order: Order, reading: Reading, rounds_left: Int) -> Trend {
   require order.point < @ledger.accounts.size
 
-  claim identical(@log, old @log + [Entry { order, reading, trend: result }])
+  claim identical(@log, old @log + [Entry { order, reading, trend: result, rounds_left }])
   claim (result is :broken) == not (reading.energy.is_finite() and reading.error.is_finite())
   claim if result is :settled { reading.error <= @tolerance }
 
@@ -492,7 +493,7 @@ fn Scan.judge(edit self, order: Order, reading: Reading, rounds_left: Int) -> Tr
 
   if order.action.loads_start() { @first_reading = reading }
   if @watch.is_creeping(trend) { @ledger.note_too_slow(order.point) }
-  @log = proof_only(@log + [Entry { order, reading, trend }])
+  @log = proof_only(@log + [Entry { order, reading, trend, rounds_left }])
   prove if trend is :oscillating {
     identical(@watch.window, logbook.last_readings(@log, @given.patience))
   }

@@ -334,6 +334,9 @@ fn audit(
       books.slow.add(order.point)
     }
 
+    is_unfinished = trend is :progressing or (trend is :settled and order.step is not :full)
+    if is_unfinished and verdict is not :working { books.slow.add(order.point) }
+
     passes = order.step == :full and error <= tolerance and energy.is_finite()
     if passes { books.solved[(order.point, order.start)] = energy }
     earlier = books.saved[order.point]

@@ -79,6 +79,33 @@ test "a steady calculation isn't called hopeless, however small its budget or no
   expect scan.outcome(0)?.status is not some(:failed(:no_remedy_left))
 }
 
+type FirstBudget = Int where 1 <= it <= 60
+
+test "a calculation that more rounds would solve isn't called hopeless, wherever it's cut off" (
+  step: Step,
+  rate: Percent,
+  point_budget: FirstBudget,
+  patience: Patience,
+) {
+  settings = Settings { tolerance, jump_size: 0.01, point_budget, scan_budget: 10_000, patience }
+  var scan = Scan.new([1.0, 2.0], settings), error = 1.0
+
+  // Only one remedy works at the first point. The budget is raised while the second one waits.
+  while scan.order() is some(order) {
+    if order.point == 1 {
+      scan.set_budgets(1000, 10_000)
+      _ = scan.report(order.round, -76.0, 0.0)
+    } else if order.start is :fresh_guess and (order.step == step or order.action is :aids_off) {
+      _ = scan.report(order.round, -76.0, error)
+      error *= F64(rate) / 100.0
+    } else {
+      _ = scan.report(order.round, F64.nan(), 0.0)
+    }
+  }
+
+  expect scan.outcome(0)?.status is some(:accepted(_) | :failed(:too_slow))
+}
+
 type Fading = Int where 0 <= it <= 30
 type Growth = Int where 120 <= it <= 400
 type Smallness = Int where 0 <= it <= 40
