@@ -29,6 +29,7 @@ None.
 
 **Being too slow**
 - A calculation is too slow if it's called stalled or oscillating while each of the `patience` rounds that it was judged on, apart from the first, had a smaller error than the one before. The exception is one whose energy turned at least twice in those rounds, by more than 1% of `jump_size` and more than 16 rounding errors.
+- It's also too slow if a budget stopped it in a round that was called progressing, or settled with its check still to come, however few rounds it had.
 - Being too slow changes no trend and no order.
 
 **Remedies**

@@ -58,7 +58,7 @@ int main(void) {
 - **Report the error of the whole proposed change,** before it's scaled by the step.
 - **Report NaN** if a round breaks down.
 - **Look at the end for failed points and remaining jumps.** With the sweep off, any remaining jump is a reason to run again with it on. A second approach is paid for from the same budgets, so leave room in them.
-- **Run the scan again with larger budgets if a point fails as `too_slow`.** It has had every remedy, but one of its calculations was called stalled or oscillating while its error was still falling in every round, with no clear swing in its energy. That's a hint and no promise, since an error can also level off. A slow calculation whose error falls unevenly can still end as `no_remedy_left`, and so can one that a budget cut off before you raised it.
+- **Run the scan again with larger budgets if a point fails as `too_slow`.** It has had every remedy, but one of its calculations was called stalled or oscillating while its error was still falling in every round, with no clear swing in its energy. Or one was still `progressing`, or waiting for its check, when a budget cut it off, and you then raised that budget. That's a hint and no promise, since an error can also level off. A slow calculation whose error falls unevenly can still end as `no_remedy_left`.
 - Use a scan from one thread at a time, and drop it once. Running out of memory aborts the process, unless you use the header's `nurse_TRY`, and even then the scan is lost.
 
 NOTES.md says how calculations are judged, and in what order the remedies come.
@@ -137,7 +137,7 @@ For any readings that you report:
   - Away from the ends, a change is a jump if it's over `jump_size` beyond what the steeper slope beside it would give, with 0.1% allowed for rounding.
   - Away from the ends, a slope that's between those on each side is never a jump.
 - **Verdicts.** `working` is followed by an order for the same point, and `gave_up` is only said of a point with no answer. `no_better` leaves a point with its answer, but doesn't confirm it, since the second approach may not have converged.
-- **Reasons.** A point only fails once the scan is over. If it blames a budget, that budget is really spent, as it stands when the scan ends. Both `no_remedy_left` and `too_slow` mean that every remedy was tried. Of those two, it's `too_slow` exactly when the point was at some time called `stalled` while its error fell through all of the last `patience` rounds, or `oscillating` while it did so with no clear swing in the energy. Finding such a swing, which is two turns of over 1% of `jump_size`, is only tested.
+- **Reasons.** A point only fails once the scan is over. If it blames a budget, that budget is really spent, as it stands when the scan ends. Both `no_remedy_left` and `too_slow` mean that every remedy was tried. Of those two, it's `too_slow` exactly when the point was at some time called `stalled` while its error fell through all of the last `patience` rounds, or `oscillating` while it did so with no clear swing in the energy, or had no rounds left after a round that was `progressing`, or `settled` with its check still to come. Finding a clear swing, which is two turns of over 1% of `jump_size`, is only tested.
 - **Mistakes.** A report is refused only if it's for the wrong round or has a negative error, and then it changes nothing.
 - **Panics.** No call panics, given values of the header's types and enough memory.
 

@@ -66,8 +66,8 @@ pub type Reason =
   | point_budget_spent
   | scan_budget_spent
   // Every remedy was ordered, but a calculation's error fell in every round that it was judged on,
-  // with no clear swing in its energy. It's a hint that larger budgets may help, and no promise,
-  // since an error can also level off.
+  // with no clear swing in its energy, or an earlier budget cut one off while it was going well.
+  // It's a hint that larger budgets may help, and no promise, since an error can also level off.
   | too_slow
 
 // Where a point stands. One without an answer is `pending` until the scan is over.
@@ -492,7 +492,13 @@ fn Scan.judge(edit self, order: Order, reading: Reading, rounds_left: Int) -> Tr
   if is_stuck and reading.error <= @tolerance { trend = :settled }
 
   if order.action.loads_start() { @first_reading = reading }
-  if @watch.is_creeping(trend) { @ledger.note_too_slow(order.point) }
+
+  // This outlasts `cut_short`, which a larger budget clears.
+  wants_more = trend is :progressing or (trend is :settled and order.step is not :full)
+  if (wants_more and rounds_left == 0) or @watch.is_creeping(trend) {
+    @ledger.note_too_slow(order.point)
+  }
+
   @log = proof_only(@log + [Entry { order, reading, trend, rounds_left }])
   prove if trend is :oscillating {
     identical(@watch.window, logbook.last_readings(@log, @given.patience))
