@@ -123,3 +123,28 @@ test "a point whose energy really swings isn't too slow, and a larger budget doe
   expect slow_with_swing(0.001, each(tight, usual)).outcome
     == Outcome { status: :failed(:no_remedy_left), rounds: 40 }
 }
+
+test "an error that's stuck a hair above the tolerance has stalled, and gets half steps" {
+  (tolerance, stuck) = each(
+    (1e-6, 1.0000000000000004e-6),
+    (3e-8, 3.0000000000000004e-8),
+    (1e-7, 1.0000000000000001e-7),
+    (1e-6, 1.0000001e-6),
+  )
+  result =
+    run((round, _) => (0.0, if round <= 8 { stuck } else { 0.0 }), Settings { ..tight, tolerance })
+  expect result.trends[8] == :stalled
+  expect result.changes == [(9, :smaller_steps, :half), (10, :aids_off, :full)]
+  expect result.outcome.status is :accepted(answer) and answer.round == 10
+}
+
+test "an error that's stuck a hair above a smaller step's aim gets its check" {
+  stuck = 1.2500000000000002e-7
+  result = run(
+    (round, _) => (0.0, if round == 1 { F64.nan() } else if round <= 9 { stuck } else { 0.0 }),
+    Settings { ..tight, tolerance: 1e-6 },
+  )
+  expect result.trends[9] == :settled
+  expect result.changes == [(2, :restart, :half), (10, :aids_off, :full)]
+  expect result.outcome.status is :accepted(answer) and answer.round == 10
+}
