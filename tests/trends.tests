@@ -15,10 +15,16 @@ type GoodPlaces = Int where 5 <= it <= 17
 const tolerance = 1e-8
 
 // Breakdowns are the quickest way to a smaller step, at one round each.
-fn scan_at(step: Step, rounds_left: Int, patience: Patience, is_point_budget: Bool) -> Scan {
+fn scan_at(
+  step: Step,
+  rounds_left: Int,
+  patience: Patience,
+  is_point_budget: Bool,
+  limit: F64 = tolerance,
+) -> Scan {
   budget = Int(step) + rounds_left
   (point_budget, scan_budget) = if is_point_budget { (budget, 10_000) } else { (10_000, budget) }
-  settings = Settings { tolerance, jump_size: 0.01, point_budget, scan_budget, patience }
+  settings = Settings { tolerance: limit, jump_size: 0.01, point_budget, scan_budget, patience }
   var scan = Scan.new([1.0], settings)
   for round in 1..=Int(step) { _ = scan.report(round, F64.nan(), 0.0) }
   scan
@@ -104,6 +110,66 @@ test "a calculation that more rounds would solve isn't called hopeless, wherever
   }
 
   expect scan.outcome(0)?.status is some(:accepted(_) | :failed(:too_slow))
+}
+
+type Hairs = Int where 1 <= it <= 20
+type Drift = still | rising | wobbling
+
+// Returns the number that's this many rounding errors above the limit.
+fn above(limit: F64, hairs: Int) -> F64 { F64.from_bits(limit.bits() + u64(hairs)) }
+
+test "an error that isn't falling is never left to run, however near its goal it is" (
+  step: Step,
+  multiple: Percent,
+  digits: Digits,
+  hairs: Hairs,
+  drift: Drift,
+  spare: Spare,
+  patience: Patience,
+) {
+  // The goal is the tolerance, or the aim of a smaller step.
+  limit = F64(multiple) * (0.1).powi(4 + digits)
+  goal = if step is :full or each(true, false) { limit } else { limit * step.fraction() / 4.0 }
+
+  // A wobble can leave the later half of the rounds lower, but not twice running.
+  rounds = if drift is :wobbling { patience + 1 } else { patience }
+  var scan = scan_at(step, rounds + spare, patience, is_point_budget: true, limit: limit)
+  for n in 0..rounds {
+    more = match drift {
+      :still => 0
+      :rising => n
+      :wobbling => (n + 1) % 2
+    }
+
+    trend = scan.report(Int(step) + 1 + n, -76.0, above(goal, hairs + more)).trend
+    if trend is not :progressing {
+      // An aid is switched off early if only the check's round is left.
+      is_last_chance = trend is :settled and n == rounds + spare - 2
+      expect is_last_chance or (n >= patience - 1 and trend is :stalled | :settled)
+      return
+    }
+  }
+
+  panic("it was still called progressing")
+}
+
+type Pause = Int where 1 <= it <= 3
+
+test "an error that's still falling by its last bits is left to reach the tolerance" (
+  pause: Pause,
+  patience: Patience,
+) {
+  // This has the same logarithm as the next six numbers above it.
+  limit = 1e-6
+  var scan = scan_at(:full, 1000, patience, is_point_budget: true, limit: limit)
+
+  // It's a hair above the tolerance when it's first judged.
+  rounds = patience + 1
+  for round in 1..=rounds {
+    _ = scan.report(round, -76.0, above(limit, (rounds - round).ceil_div(pause)))
+  }
+
+  expect scan.outcome(0)?.status is some(:accepted(_))
 }
 
 type Fading = Int where 0 <= it <= 30
