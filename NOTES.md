@@ -23,7 +23,7 @@ None.
 **Judging a calculation**
 - It's judged on its last `patience` rounds, counted afresh after each remedy and each check. Until it has had that many, it's progressing.
 - It's progressing if its error, as a geometric mean, has halved from the first half of those rounds to the second. It also is if its energy fell in every round while its error grew twice running.
-- It's also progressing if its present rate would reach the tolerance in the rounds that both budgets still allow, unless its energy turned at least twice by more than 1% of `jump_size`. With smaller steps, it has to leave a round for the check.
+- It's also progressing if its present rate would reach the tolerance in the rounds that both budgets still allow, unless its energy turned at least twice by more than 1% of `jump_size`. With smaller steps, it has to leave a round for the check. An error that hasn't fallen from the first half to the second is never in time, however near it is to the tolerance or to a smaller step's aim.
 - Otherwise it's oscillating if its energy turned at least twice, or rose in the last round while its error grew, in that round or from the first half to the second. A change of up to 16 rounding errors (about 4e-15 of the energy) doesn't count.
 - Otherwise it has stalled.
 

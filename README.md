@@ -148,7 +148,7 @@ The proofs are about the Stet source. They stop at the orders and the reports, s
 The only checks at run time are on what you pass in: the settings, the positions, each report, new budgets, and that an enum's value is one of the header's.
 
 ## What's only tested
-- Telling progress from oscillation and stalling, by the rounds that the latest budgets leave, and switching an aid off early because the error is stuck. Examples come at each limit from both sides, and tests/trends.tests runs generated calculations that converge steadily, swing out or get trapped.
+- Telling progress from oscillation and stalling, by the rounds that the latest budgets leave, and switching an aid off early because the error is stuck. Examples come at each limit from both sides, and tests/trends.tests runs generated calculations that converge steadily, swing out, get trapped or stick just above their goal.
 - The order of the remedies, passing a lower answer along, and which reason is given when several are true. tests/audit.tests checks the first two on generated scans, against its own books, with fixed budgets and with ones that change, and tests/two_solutions.tests checks that a lower solution is followed to its end.
 - That a scan gives the same orders with the sweep on as with it off, until the sweep begins, and that the sweep orders nothing that isn't owed. The audit gives the same reports to a scan of each kind, and compares their orders and their final answers.
 - That the allowance for bending at the ends of a curve is a sensible one. Examples and a plain model, which the audit also uses, check where the jumps are.

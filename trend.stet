@@ -60,7 +60,8 @@ fn diagnose(window: [Reading], goal: Goal, margin: F64) -> Trend {
 
   // Comparing averages keeps one lucky or unlucky round from deciding.
   half = window.size / 2
-  gain = mean_log_error(window[..half]) - mean_log_error(window[window.size - half..])
+  (earlier, later) = (window[..half], window[window.size - half..])
+  gain = mean_log_error(earlier) - mean_log_error(later)
   if gain >= (2.0).ln() or is_sliding_downhill(window) { return :progressing }
 
   // A slow calculation is left alone if it will get there in time, unless its energy clearly
@@ -69,7 +70,11 @@ fn diagnose(window: [Reading], goal: Goal, margin: F64) -> Trend {
   gain_per_round = gain / F64(window.size - half)
   gain_needed = error.ln() - goal.error.ln()
   is_in_time = gain_per_round * F64(goal.rounds_left) >= gain_needed
-  if is_in_time and not swings_clearly(window, margin) { return :progressing }
+
+  // Numbers that differ in their last bits can have the same logarithm. So just above its goal, an
+  // error seems to need no gain, and only subtracting shows whether it's falling or stuck.
+  is_falling = gain > 0.0 or excess(earlier, goal) > excess(later, goal)
+  if is_falling and is_in_time and not swings_clearly(window, margin) { return :progressing }
 
   // Steps that overshoot send the energy up and down, or up as the error grows. The energy may fall
   // at first, while the swing is still small.
@@ -88,6 +93,11 @@ fn mean_log_error(readings: [Reading]) -> F64 {
   var total = 0.0
   for reading in readings { total += reading.error.ln() }
   total / F64(readings.size)
+}
+
+// Returns how far the errors are above the goal in all, which is exact if they're very near it.
+fn excess(readings: [Reading], goal: Goal) -> F64 {
+  readings.sum(reading => reading.error - goal.error)
 }
 
 // On the way from a poor solution to a better one, the error grows for a while, and only the
