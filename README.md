@@ -8,7 +8,7 @@ stet release nurse.stet --lib c -o dist/c
 cc -O2 -iquote dist/c hosts/c/demo.c dist/c/libnurse.a -pthread -lm -o dist/demo
 dist/demo
 ```
-dist/c/nurse.h documents every call. hosts/c/demo.c is a full caller, and hosts/c/tests.c has the C tests.
+dist/c/nurse.h documents every call. hosts/c/demo.c is a full caller, and hosts/c/tests.c and large.c have the C tests.
 
 ## Using it
 Ask for an order, run that one round, report it, and ask again. Here an answer is one number. Yours might be a density matrix, which the library never sees.

@@ -22,6 +22,8 @@ compile() {
 
 compile tests hosts/c/tests.c
 dist/tests
+compile large hosts/c/large.c
+dist/large
 
 # The demo fails unless its curve is complete and smooth.
 compile demo hosts/c/demo.c

@@ -4,16 +4,9 @@
 #include <stdlib.h>
 #include <time.h>
 
+#include "expect.h"
 #include "molecule.h"
 #include "nurse.h"
-
-#define EXPECT(condition)                                            \
-  do {                                                               \
-    if (!(condition)) {                                              \
-      printf("%s:%d: failed: %s\n", __FILE__, __LINE__, #condition); \
-      exit(1);                                                       \
-    }                                                                \
-  } while (0)
 
 static const nurse_Settings usual = {
     .tolerance = 1e-8, .jump_size = 0.01, .point_budget = 200, .scan_budget = 10000, .patience = 8};

@@ -1,0 +1,96 @@
+// Times large scans whose rounds cost nothing, so that all of the time is the library's.
+#include <math.h>
+#include <stdio.h>
+#include <stdlib.h>
+#include <time.h>
+
+#include "expect.h"
+#include "nurse.h"
+
+enum { MOST_POINTS = 100000 };
+
+// How a point behaves. An easy one converges at once on the energy of its start, which is 0 for a
+// fresh guess. One at a cliff converges on its own lower energy, which is then passed back.
+typedef enum { EASY, CLIFF, BROKEN, RUNAWAY } Kind;
+
+static Kind kinds[MOST_POINTS];
+
+typedef struct {
+  int count;
+  int64_t point_budget;
+  bool sweep_back;
+  int seconds;
+} Plan;
+
+typedef struct {
+  int64_t rounds;
+  int failed, on_lowest;
+} Tally;
+
+// The last point's cliff is the lowest, at -1.
+static Tally run(Plan plan) {
+  static double positions[MOST_POINTS], saved[MOST_POINTS];
+  for (int i = 0; i < plan.count; i++) positions[i] = i;
+  nurse_Settings settings = {.tolerance = 1e-8, .jump_size = 0.01, .point_budget = plan.point_budget,
+                             .scan_budget = INT64_MAX, .patience = 8, .sweep_back = plan.sweep_back};
+
+  clock_t deadline = clock() + plan.seconds * CLOCKS_PER_SEC;
+  nurse_ScanOrBadSetup made = nurse_Scan_new((nurse_F64Slice){positions, plan.count}, &settings);
+  EXPECT(made.kind == nurse_ScanOrBadSetup_ok);
+  nurse_Scan *scan = &made.ok;
+
+  double start = 0.0;
+  int age = 0;
+  for (nurse_OrderOrNone next; (next = nurse_Scan_order(scan)).is_some;) {
+    nurse_Order order = next.value;
+    if (order.round % 1000 == 0) EXPECT(clock() < deadline);
+    if (nurse_Action_loads_start(order.action)) {
+      start = order.start.kind == nurse_Start_neighbor ? saved[order.start.neighbor.point] : 0.0;
+      age = 0;
+    }
+
+    age++;
+    double energy = start, error = 0.0;
+    switch (kinds[order.point]) {
+      case EASY: break;
+      case CLIFF: energy = fmin(start, -(order.point + 1.0) / plan.count); break;
+      case BROKEN: error = NAN; break;
+      case RUNAWAY: energy = start - 0.01 * age, error = age; break;
+    }
+
+    nurse_ReplyOrBadReport reply = nurse_Scan_report(scan, order.round, energy, error);
+    EXPECT(reply.kind == nurse_ReplyOrBadReport_ok);
+    if (reply.ok.verdict == nurse_Verdict_accepted) saved[order.point] = energy;
+  }
+
+  Tally tally = {.rounds = nurse_Scan_rounds_granted(scan)};
+  for (int i = 0; i < plan.count; i++) {
+    nurse_Status status = nurse_Scan_outcome(scan, i).value.status;
+    tally.failed += status.kind == nurse_Status_failed;
+    tally.on_lowest += status.kind == nurse_Status_accepted && status.accepted.energy == -1.0;
+  }
+
+  EXPECT(clock() < deadline);
+  nurse_drop_Scan(scan);
+  return tally;
+}
+
+static void test_runaways_beside_a_failed_stretch(void) {
+  for (int i = 0; i < 8000; i++) kinds[i] = i < 4000 ? BROKEN : i % 4 == 1 ? RUNAWAY : EASY;
+  kinds[7999] = CLIFF;
+  Tally tally = run((Plan){.count = 8000, .point_budget = 200, .seconds = 10});
+  EXPECT(tally.rounds == 265999 && tally.failed == 5000 && tally.on_lowest == 3000);
+}
+
+static void test_scattered_points_with_no_rounds_left(void) {
+  for (int i = 0; i < 80000; i++) kinds[i] = i % 10 == 5 ? BROKEN : EASY;
+  kinds[79999] = CLIFF;
+  Tally tally = run((Plan){.count = 80000, .point_budget = 10, .seconds = 10});
+  EXPECT(tally.rounds == 223999 && tally.failed == 8000 && tally.on_lowest == 72000);
+}
+
+int main(void) {
+  test_runaways_beside_a_failed_stretch();
+  test_scattered_points_with_no_rounds_left();
+  puts("The large scans were quick enough.");
+}
