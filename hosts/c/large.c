@@ -11,7 +11,8 @@ enum { MOST_POINTS = 100000 };
 
 // How a point behaves. An easy one converges at once on the energy of its start, which is 0 for a
 // fresh guess. One at a cliff converges on its own lower energy, which is then passed back.
-typedef enum { EASY, CLIFF, BROKEN, RUNAWAY } Kind;
+// A stuck one stalls until it gets smaller steps.
+typedef enum { EASY, CLIFF, STUCK, BROKEN, RUNAWAY } Kind;
 
 static Kind kinds[MOST_POINTS];
 
@@ -19,6 +20,8 @@ typedef struct {
   int count;
   int64_t point_budget;
   bool sweep_back;
+  // Whether to raise the point budget by 1 before every report, and cut it again if that's allowed.
+  bool wavers;
   int seconds;
 } Plan;
 
@@ -49,11 +52,17 @@ static Tally run(Plan plan) {
       age = 0;
     }
 
+    if (plan.wavers) {
+      (void)nurse_Scan_set_budgets(scan, plan.point_budget + 1, INT64_MAX);
+      (void)nurse_Scan_set_budgets(scan, plan.point_budget, INT64_MAX);
+    }
+
     age++;
     double energy = start, error = 0.0;
     switch (kinds[order.point]) {
       case EASY: break;
       case CLIFF: energy = fmin(start, -(order.point + 1.0) / plan.count); break;
+      case STUCK: error = order.step == nurse_Step_full && order.action != nurse_Action_aids_off; break;
       case BROKEN: error = NAN; break;
       case RUNAWAY: energy = start - 0.01 * age, error = age; break;
     }
@@ -89,7 +98,35 @@ static void test_scattered_points_with_no_rounds_left(void) {
   EXPECT(tally.rounds == 223999 && tally.failed == 8000 && tally.on_lowest == 72000);
 }
 
+// Returns one of the choices, in the same sequence on every machine.
+static int draw(int choices) {
+  static uint64_t state = 1;
+  state = state * 6364136223846793005u + 1442695040888963407u;
+  return (state >> 33) % choices;
+}
+
+// However its troubled points lie, and whether or not they have rounds left, a scan is quick.
+static void test_drawn_scans(void) {
+  for (int scan = 0; scan < 24; scan++) {
+    for (int i = 0; i < MOST_POINTS; i++) kinds[i] = EASY;
+
+    // There are up to 16,000 of them, half in one stretch and half scattered.
+    int length = draw(3) * 4000, from = draw(3) * (MOST_POINTS - length) / 2;
+    Kind in_stretch = STUCK + draw(3), scattered = STUCK + draw(3);
+    for (int i = from; i < from + length; i++) kinds[i] = in_stretch;
+    for (int left = draw(3) * 4000; left > 0; left--) kinds[draw(MOST_POINTS)] = scattered;
+    for (int cliffs = draw(4); cliffs > 0; cliffs--) kinds[MOST_POINTS / cliffs - 1] = CLIFF;
+
+    Plan plan = {.count = MOST_POINTS, .seconds = 5};
+    plan.point_budget = (int[]){2, 10, 40}[draw(3)];
+    plan.sweep_back = draw(2);
+    plan.wavers = draw(3) == 0;
+    EXPECT(run(plan).failed <= 16000);
+  }
+}
+
 int main(void) {
+  test_drawn_scans();
   test_runaways_beside_a_failed_stretch();
   test_scattered_points_with_no_rounds_left();
   puts("The large scans were quick enough.");
