@@ -1,6 +1,7 @@
 // The energy curve: each shape's position along the scan, and its accepted answer if it has one.
 
 import ./jump
+import ./point_set { PointSet }
 
 // An accepted answer, and the round that produced it.
 pub data Answer { energy: F64, error: F64, round: Int }
@@ -13,7 +14,12 @@ pub type Curve {
   pub readonly answers: List<Answer?>,
   // For each lower answer that's being passed along, the side that it came from.
   lowered_from: List<Side?>,
+  // The points that have answers.
+  accepted: PointSet = PointSet.new(),
 } where positions.size == answers.size and lowered_from.size == answers.size
+  claim every point: Int {
+    @accepted.has(point) == (0 <= point < @answers.size and @answers[point] is not none)
+  }
 
 pub fn Curve.new(positions: [F64], jump_size: JumpSize) -> Curve {
   Curve {
@@ -62,6 +68,7 @@ pub fn Curve.offer(edit self, point: Size, answer: Answer, from: Side? = none) -
     and @was_lowered_from(source, side)
   if @answers[point] is not none or is_passed_on { @lowered_from[point] = from }
   @answers[point] = answer
+  @accepted.add_range(point, point + 1)
   true
 }
 
@@ -83,8 +90,8 @@ pub fn Curve.neighbor(self, point: Size, side: Side) -> Size? {
   }
 
   match side {
-    :left => @answers[..point].find_last_where(answer => answer is not none)
-    :right => point + 1 + (try @answers[point + 1..].find_where(answer => answer is not none))
+    :left => @accepted.last_below(point)
+    :right => @accepted.first_from(point + 1)
   }
 }
 

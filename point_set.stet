@@ -1,0 +1,46 @@
+// A set of a scan's points, which can find its nearest member on either side of any point.
+
+// There's a byte for each point up to the last member, since bytes are searched many at a time.
+pub type PointSet { marks: List<u8> = [] }
+
+const absent: u8 = 0
+const present: u8 = 1
+
+pub fn PointSet.new() -> PointSet { PointSet {} }
+
+pub fn PointSet.has(self, point: Int) -> Bool {
+  0 <= point < @marks.size and @marks[point] == present
+}
+
+// Adds the points from `from` up to but not including `to`.
+pub fn PointSet.add_range(edit self, from: Size, to: Size) {
+  require from <= to <= Size.max_items()
+
+  claim every point: Int { @has(point) == ((old self).has(point) or from <= point < to) }
+
+  @marks.grow_to(to, absent)
+  @marks[from..to].fill(present)
+}
+
+// Returns the lowest member that's at least `from`.
+pub fn PointSet.first_from(self, from: Size) -> Size? {
+  claim if result is some(found) { found >= from and @has(found) }
+  claim every point: Int {
+    if point >= from and @has(point) { result is some(found) and found <= point }
+  }
+
+  if from >= @marks.size { return none }
+  if @has(from) { return from }  // This is the usual case, and is quicker than a search.
+  from + (try @marks[from..].find(present))
+}
+
+// Returns the highest member that's less than `end`.
+pub fn PointSet.last_below(self, end: Size) -> Size? {
+  claim if result is some(found) { found < end and @has(found) }
+  claim every point: Int {
+    if point < end and @has(point) { result is some(found) and found >= point }
+  }
+
+  if @has(end - 1) { return end - 1 }
+  @marks.first_items(end).find_last(present)
+}
