@@ -4,6 +4,7 @@
 // A panic would abort the C program, and lose the calculations that it has done.
 must not panic
 
+import ./agenda { Agenda }
 import ./agreement { Agreement, keeps_lowest, still_keeps_lowest }
 import ./curve { Answer, Curve, Side, are_in_order, find_misplaced }
 import ./jump
@@ -85,8 +86,7 @@ pub type Scan {
   // The first round since a start was last loaded.
   first_reading: Reading? = none,
   phase: Phase = :filling,
-  // The sweep has nothing left to do at this point or above it, so its search can begin below.
-  swept_from: Size,
+  agenda: Agenda,
   // The latest point that ran out of rounds while its calculation was going well.
   cut_short: Size? = none,
   // What the caller gave to `Scan.new`, with the budgets that were last set.
@@ -121,13 +121,10 @@ pub type Scan {
         or schedule.has_had_everything(@curve, account, last_phase, point)
     }
   }
-  // The sweep only runs if it was asked for, and leaves nothing owed behind it.
-  claim if @phase is :sweeping { @given.sweep_back } else { @swept_from == @ledger.accounts.size }
-  claim @swept_from <= @ledger.accounts.size
-  claim if @ledger.current is some(order) { order.point < @swept_from }
-  claim every point in @swept_from..@ledger.accounts.size {
-    schedule.is_swept(@curve, @ledger, point)
-  }
+  // The sweep only runs if it was asked for.
+  claim if @phase is :sweeping { @given.sweep_back }
+  claim @agenda.covers(@curve, @ledger.accounts, @phase)
+  claim if @ledger.current is some(order) { @agenda.due.has(order.point) }
   claim every answer in @curve.answers {
     if answer is some(kept) { kept.energy.is_finite() }
   }
@@ -165,17 +162,10 @@ export fn Scan.new(positions: [F64], settings: Settings) -> Scan fails BadSetup 
 
   curve = Curve.new(positions, jump_size)
   var ledger = Ledger.new(positions.size, point_budget, scan_budget)
-  if schedule.find_work(curve, ledger, :filling, 0) is some(request) { ledger.grant(request) }
+  var agenda = Agenda.new(positions.size)
+  if agenda.find_work(curve, ledger, :filling, 0) is some(request) { ledger.grant(request) }
   watch = Watch.new(patience, curve.margin())
-  Scan {
-    tolerance,
-    sweep_back,
-    curve,
-    ledger,
-    watch,
-    swept_from: positions.size,
-    given: proof_only(settings),
-  }
+  Scan { tolerance, sweep_back, curve, ledger, watch, agenda, given: proof_only(settings) }
 }
 
 spec fn are_sound(settings: Settings) -> Bool {
@@ -382,11 +372,8 @@ export fn Scan.set_budgets(edit self, point_budget: Int, scan_budget: Int) fails
   if not @ledger.set_budgets(point_budget, scan_budget) { fail :below_rounds_granted }
   @given = proof_only(Settings { ..@given, point_budget, scan_budget })
 
-  // No point is out of rounds any more, and the sweep may have passed some that were.
-  if frees_a_point {
-    @cut_short = none
-    @swept_from = @ledger.accounts.size
-  }
+  // No point is out of rounds any more.
+  if frees_a_point { @cut_short = none }
 }
 
 // Returns where a point stands, or none if there's no such point.
@@ -532,16 +519,7 @@ fn Scan.offer(edit self, order: Order, answer: Answer) -> Bool {
   @ledger.note_solved(order.point, solution)
   is_kept = @curve.offer(order.point, answer, approach_side(order))
   proof still_keeps_lowest(before, accounts, @curve, @ledger.accounts, order.point, solution)
-
-  // A new answer is a new start for the points above it, as far as the next that has its own.
-  if is_kept and @phase is :sweeping {
-    last_owed = @curve.neighbor(order.point, :right) else (@curve.answers.size - 1)
-    @swept_from = max(@swept_from, last_owed + 1)
-    prove every point in @swept_from..@ledger.accounts.size {
-      schedule.is_swept(@curve, @ledger, point)
-    }
-  }
-
+  if is_kept { @agenda.note_answer(@curve, order.point) }
   is_kept
 }
 
@@ -555,23 +533,12 @@ fn Scan.move_on(edit self, from: Size) {
   require from < @ledger.accounts.size
 
   claim if @order() is some(next) { next.action.loads_start() }
-  claim if @phase is :sweeping and @order() is some(next) { @swept_from == next.point + 1 }
 
-  var work = if @phase is :sweeping {
-    none
-  } else {
-    schedule.find_work(@curve, @ledger, @phase, from)
-  }
-
-  if work is none and @phase is :filling {
-    @phase = :reviewing
-    work = schedule.find_work(@curve, @ledger, @phase, 0)
-  }
-
-  if work is none and @phase is :reviewing and @sweep_back { @phase = :sweeping }
-  if @phase is :sweeping {
-    work = schedule.find_sweep_work(@curve, @ledger, @swept_from)
-    if work is some(request) { @swept_from = request.point + 1 }
+  var work = @agenda.find_work(@curve, @ledger, @phase, from)
+  while work is none and @phase.next(@sweep_back) is some(phase) {
+    @phase = phase
+    @agenda = Agenda.new(@ledger.accounts.size)
+    work = @agenda.find_work(@curve, @ledger, @phase, 0)
   }
 
   @watch.reset()

@@ -22,6 +22,28 @@ pub fn PointSet.add_range(edit self, from: Size, to: Size) {
   @marks[from..to].fill(present)
 }
 
+pub fn PointSet.remove(edit self, member: Size) {
+  claim every point: Int { @has(point) == ((old self).has(point) and point != member) }
+
+  if member >= @marks.size { return }
+  @marks[member] = absent
+  if member == @marks.size - 1 {
+    @marks.truncate(if @last_below(member) is some(last) { last + 1 } else { 0 })
+  }
+}
+
+// Moves every member of the other set into this one.
+pub fn PointSet.take_all(edit self, edit other: PointSet) {
+  claim every point: Int {
+    @has(point) == ((old self).has(point) or (old other).has(point)) and not other.has(point)
+  }
+
+  while other.last_below(other.marks.size) is some(point) {
+    @add_range(point, point + 1)
+    other.remove(point)
+  }
+}
+
 // Returns the lowest member that's at least `from`.
 pub fn PointSet.first_from(self, from: Size) -> Size? {
   claim if result is some(found) { found >= from and @has(found) }
@@ -41,6 +63,7 @@ pub fn PointSet.last_below(self, end: Size) -> Size? {
     if point < end and @has(point) { result is some(found) and found >= point }
   }
 
-  if @has(end - 1) { return end - 1 }
-  @marks.first_items(end).find_last(present)
+  marks = @marks.first_items(end)
+  if marks.last() == present { return marks.size - 1 }
+  marks.find_last(present)
 }

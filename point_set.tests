@@ -1,10 +1,30 @@
 type Point = Int where 0 <= it <= 70
 
-test "a set agrees with a plain list of its points" (ranges: List<(Point, Point)>) {
+type Change = add(Point, Point) | remove(Point) | take_from_another(Point, Point)
+
+test "a set agrees with a plain list of its points" (changes: List<Change>) {
   var set = PointSet.new(), members = List<Int>()
-  for (a, b) in ranges {
-    set.add_range(min(a, b), max(a, b))
-    for point in min(a, b)..max(a, b) { members.push_unique(point) }
+  for change in changes {
+    match change {
+      :add(a, b) => {
+        set.add_range(min(a, b), max(a, b))
+        for point in min(a, b)..max(a, b) { members.push(point) }
+      }
+      :remove(point) => {
+        set.remove(point)
+        members.retain(member => member != point)
+      }
+      :take_from_another(a, b) => {
+        var other = PointSet.new()
+        for point in [a, b] {
+          other.add_range(point, point + 1)
+          members.push(point)
+        }
+
+        set.take_all(edit other)
+        expect other.first_from(0) is none
+      }
+    }
   }
 
   for at in 0..=71 {

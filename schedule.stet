@@ -1,4 +1,4 @@
-// Chooses which point to work on next, and which answer to start it from.
+// Says what each point is owed, and which answer to start it from.
 
 import ./curve { Curve, Side }
 import ./jump
@@ -9,6 +9,14 @@ import ./orders { Action, SavedAnswer, Start, Step }
 // points need. Then it reviews the curve, which may also give a failed point a new start. Last, if
 // the caller asked for that, it sweeps back over every point.
 pub type Phase = filling | reviewing | sweeping
+
+pub fn Phase.next(self, sweep_back: Bool) -> Phase? {
+  match self {
+    :filling => :reviewing
+    :reviewing if sweep_back => :sweeping
+    else => none
+  }
+}
 
 // The start is a fresh guess, or the answer that's now saved for a neighbor of the point.
 pub spec fn is_real(start: Start, curve: Curve, point: Int) -> Bool {
@@ -140,74 +148,26 @@ fn start_from(curve: Curve, phase: Phase, point: Size, side: Side) -> Start? {
   :neighbor(SavedAnswer { point: neighbor, round: (try curve.answers[neighbor]).round })
 }
 
-// The point has no rounds left, or nothing left to try in this phase.
+// The point has nothing left to try in this phase.
+pub spec fn needs_nothing(curve: Curve, account: Account, phase: Phase, point: Size) -> Bool {
+  (phase is :filling and curve.answers[point] is not none)
+    or has_had_everything(curve, account, phase, point)
+}
+
+// It has nothing left to try, or no rounds for it.
 pub spec fn is_finished(curve: Curve, ledger: Ledger, phase: Phase, point: Size) -> Bool {
-  ledger.rounds_left(point) <= 0
-    or (phase is :filling and curve.answers[point] is not none)
-    or has_had_everything(curve, ledger.accounts[point], phase, point)
+  ledger.rounds_left(point) <= 0 or needs_nothing(curve, ledger.accounts[point], phase, point)
 }
 
-// The sweep has nothing for the point, however many rounds the scan's budget may come to allow.
-pub spec fn is_swept(curve: Curve, ledger: Ledger, point: Size) -> Bool {
-  ledger.accounts[point].rounds == ledger.point_budget
-    or has_had_everything(curve, ledger.accounts[point], :sweeping, point)
-}
+// Returns the first round of the point's next attempt, whether or not it has rounds left.
+pub fn work_at(curve: Curve, account: Account, phase: Phase, point: Size) -> Request? {
+  require point < curve.answers.size
 
-// Returns the first round of the next piece of work. The search begins one point before `near`,
-// which a new answer at `near` may have given a fresh chance, and goes once around the chain.
-pub fn find_work(curve: Curve, ledger: Ledger, phase: Phase, near: Size) -> Request? {
-  require curve.answers.size == ledger.accounts.size, near <= ledger.accounts.size
-
-  claim if result is some(request) {
-    ledger.allows(request) and is_real(request.start, curve, request.point)
-  }
-
-  claim if result is none {
-    every point in 0..ledger.accounts.size { is_finished(curve, ledger, phase, point) }
-  }
-
-  first = max(near - 1, 0)
-  for point in first..ledger.accounts.size {
-    if work_at(curve, ledger, phase, point) is some(request) { return request }
-  }
-
-  for point in 0..first {
-    if work_at(curve, ledger, phase, point) is some(request) { return request }
-  }
-
-  none
-}
-
-// Returns the first round of the sweep's next piece of work, at the highest point below `end` that
-// has any.
-pub fn find_sweep_work(curve: Curve, ledger: Ledger, end: Size) -> Request? {
-  require curve.answers.size == ledger.accounts.size, end <= ledger.accounts.size
-
-  claim if result is some(request) {
-    request.point < end and ledger.allows(request) and is_real(request.start, curve, request.point)
-  }
-
-  claim every point in 0..end {
-    (result is some(request) and point <= request.point)
-      or is_finished(curve, ledger, :sweeping, point)
-  }
-
-  for point in reverse 0..end {
-    if work_at(curve, ledger, :sweeping, point) is some(request) { return request }
-  }
-
-  none
-}
-
-fn work_at(curve: Curve, ledger: Ledger, phase: Phase, point: Size) -> Request? {
-  require curve.answers.size == ledger.accounts.size, point < ledger.accounts.size
-
-  claim if result is none { is_finished(curve, ledger, phase, point) }
+  claim if result is none { needs_nothing(curve, account, phase, point) }
 
   has_answer = curve.answers[point] is not none
-  if ledger.rounds_left(point) <= 0 or (has_answer and phase is :filling) { return none }
+  if has_answer and phase is :filling { return none }
 
-  account = ledger.accounts[point]
   action: Action = if has_answer {
     :second_approach
   } else if account.rounds == 0 {

@@ -1,0 +1,105 @@
+// Finds the next point to work on. It keeps track of which points may have work, so that a search
+// doesn't go back over those that haven't changed since it last looked.
+
+import ./curve { Curve, Side }
+import ./ledger { Account, Ledger, Request }
+import ./point_set { PointSet }
+import ./schedule { Phase }
+
+// An agenda is for one phase of a scan.
+pub type Agenda {
+  pub readonly point_count: Size,
+  // The points that may have work. One is crossed off when a search finds that it has none.
+  pub readonly due: PointSet,
+  // No point from here on has been crossed off.
+  untouched_from: Size = 0,
+  // The points that were crossed off only because they had spent a budget of `set_aside_at`.
+  set_aside: PointSet = PointSet.new(),
+  set_aside_at: Int = 0,
+}
+  claim @point_count <= Size.max_items() and @untouched_from <= @point_count
+  claim every point: Int {
+    if @due.has(point) or @set_aside.has(point) { point < @point_count }
+  }
+  claim every point in @untouched_from..@point_count { @due.has(point) }
+
+// Every point is due at first.
+pub fn Agenda.new(point_count: Size) -> Agenda {
+  require point_count <= Size.max_items()
+
+  var due = PointSet.new()
+  due.add_range(0, point_count)
+  Agenda { point_count, due }
+}
+
+// No point that has work has been lost from the agenda.
+pub spec fn Agenda.covers(self, curve: Curve, accounts: [Account], phase: Phase) -> Bool {
+  curve.answers.size == @point_count
+    and accounts.size == @point_count
+    and every point, account in accounts {
+      @due.has(point)
+        or (@set_aside.has(point) and account.rounds == @set_aside_at)
+        or schedule.needs_nothing(curve, account, phase, point)
+    }
+}
+
+// Puts back the points that a new answer at this one may have given work. It's a new start as far
+// as its neighbors. It can also make a jump of a pair that's further off, since an end of the curve
+// is judged by its last four answers.
+pub fn Agenda.note_answer(edit self, curve: Curve, point: Size) {
+  require point < curve.answers.size, curve.answers.size == @point_count
+
+  from = third_neighbor(curve, point, :left) else 0
+  last = third_neighbor(curve, point, :right) else (@point_count - 1)
+  to = min(last + 1, @untouched_from)
+  if from < to { @due.add_range(from, to) }
+}
+
+fn third_neighbor(curve: Curve, point: Size, side: Side) -> Size? {
+  require point < curve.answers.size
+
+  first = try curve.neighbor(point, side)
+  second = try curve.neighbor(first, side)
+  curve.neighbor(second, side)
+}
+
+// Returns the first round of the next piece of work. The sweep takes the highest point that has
+// any. Before it, the search begins one point before `near`, which a new answer at `near` may have
+// given a fresh chance, and goes once around the chain.
+pub fn Agenda.find_work(
+  edit self,
+  curve: Curve,
+  ledger: Ledger,
+  phase: Phase,
+  near: Size,
+) -> Request? {
+  require curve.answers.size == @point_count, ledger.accounts.size == @point_count
+
+  if ledger.granted == ledger.scan_budget { return none }
+  if ledger.point_budget != @set_aside_at {
+    @due.take_all(edit @set_aside)
+    @set_aside_at = ledger.point_budget
+  }
+
+  var from = max(near - 1, 0)
+  loop {
+    point = try @next_due(phase, from)
+    account = ledger.accounts[point]
+    if schedule.work_at(curve, account, phase, point) is some(request) {
+      if account.rounds < ledger.point_budget { return request }
+      @set_aside.add_range(point, point + 1)
+    }
+
+    @due.remove(point)
+    @untouched_from = max(@untouched_from, point + 1)
+    from = point
+  }
+}
+
+fn Agenda.next_due(self, phase: Phase, from: Size) -> Size? {
+  if phase is :sweeping {
+    @due.last_below(@point_count)
+  } else {
+    @due.first_from(from) else @due.first_from(0)
+  }
+}
