@@ -2,9 +2,13 @@
 // doesn't go back over those that haven't changed since it last looked.
 
 import ./curve { Curve, Side }
+import ./jump
 import ./ledger { Account, Ledger, Request }
+import ./orders { Step }
 import ./point_set { PointSet }
 import ./schedule { Phase }
+
+part proofs/agenda
 
 // An agenda is for one phase of a scan.
 pub type Agenda {
@@ -26,6 +30,9 @@ pub type Agenda {
 // Every point is due at first.
 pub fn Agenda.new(point_count: Size) -> Agenda {
   require point_count <= Size.max_items()
+
+  claim result.point_count == point_count
+    and every point in 0..point_count { result.due.has(point) }
 
   var due = PointSet.new()
   due.add_range(0, point_count)
@@ -49,10 +56,22 @@ pub spec fn Agenda.covers(self, curve: Curve, accounts: [Account], phase: Phase)
 pub fn Agenda.note_answer(edit self, curve: Curve, point: Size) {
   require point < curve.answers.size, curve.answers.size == @point_count
 
+  claim @point_count == old @point_count and @set_aside_at == old @set_aside_at
+  claim identical(@set_aside, old @set_aside)
+  claim every other in 0..@point_count {
+    @due.has(other) == ((old @due).has(other) or not is_far(curve, point, other))
+  }
+
   from = third_neighbor(curve, point, :left) else 0
   last = third_neighbor(curve, point, :right) else (@point_count - 1)
   to = min(last + 1, @untouched_from)
   if from < to { @due.add_range(from, to) }
+}
+
+spec fn is_far(curve: Curve, point: Size, other: Int) -> Bool {
+  point < curve.answers.size
+    and ((third_neighbor(curve, point, :left) is some(edge) and other < edge)
+      or (third_neighbor(curve, point, :right) is some(edge) and other > edge))
 }
 
 fn third_neighbor(curve: Curve, point: Size, side: Side) -> Size? {
@@ -73,7 +92,25 @@ pub fn Agenda.find_work(
   phase: Phase,
   near: Size,
 ) -> Request? {
-  require curve.answers.size == @point_count, ledger.accounts.size == @point_count
+  proved require @covers(curve, ledger.accounts, phase)
+
+  claim @covers(curve, ledger.accounts, phase)
+  claim if result is some(request) {
+    @due.has(request.point)
+      and request.action.loads_start()
+      and ledger.allows(request)
+      and schedule.is_real(request.start, curve, request.point)
+  }
+
+  // The work is what a search of every point would find.
+  claim if result is some(request) {
+    request == schedule.work_at(curve, ledger.accounts[request.point], phase, request.point)
+  }
+
+  claim every point in 0..@point_count {
+    (result is some(request) and not comes_before(point, request.point, phase, max(near - 1, 0)))
+      or schedule.is_finished(curve, ledger, phase, point)
+  }
 
   if ledger.granted == ledger.scan_budget { return none }
   if ledger.point_budget != @set_aside_at {
@@ -83,6 +120,11 @@ pub fn Agenda.find_work(
 
   var from = max(near - 1, 0)
   loop {
+    invariant @covers(curve, ledger.accounts, phase) and @set_aside_at == ledger.point_budget
+    invariant phase is :sweeping or every other in 0..@point_count {
+      if comes_before(other, from, phase, max(near - 1, 0)) { not @due.has(other) }
+    }
+
     point = try @next_due(phase, from)
     account = ledger.accounts[point]
     if schedule.work_at(curve, account, phase, point) is some(request) {
@@ -94,6 +136,11 @@ pub fn Agenda.find_work(
     @untouched_from = max(@untouched_from, point + 1)
     from = point
   }
+}
+
+spec fn comes_before(point: Int, other: Int, phase: Phase, first: Int) -> Bool {
+  if phase is :sweeping { return point > other }
+  if (point < first) == (other < first) { point < other } else { other < first }
 }
 
 fn Agenda.next_due(self, phase: Phase, from: Size) -> Size? {

@@ -60,6 +60,8 @@ pub fn Curve.margin(self) -> F64 { @jump_size / 100.0 }
 pub fn Curve.offer(edit self, point: Size, answer: Answer, from: Side? = none) -> Bool {
   require point < @answers.size
 
+  claim if result { @differs_only_at(old self, point) } else { identical(self, old self) }
+
   if @answers[point] is some(kept) and not kept.energy - answer.energy > @margin() { return false }
 
   // A point that's rescued by a lower answer now stands in its way, so it has to pass that on.
@@ -70,6 +72,17 @@ pub fn Curve.offer(edit self, point: Size, answer: Answer, from: Side? = none) -
   @answers[point] = answer
   @accepted.add_range(point, point + 1)
   true
+}
+
+// The two curves are the same, apart from the answer at one point.
+pub spec fn Curve.differs_only_at(self, other: Curve, point: Size) -> Bool {
+  identical(@positions, other.positions)
+    and identical(@jump_size, other.jump_size)
+    and every at in 0..@answers.size {
+      at == point
+        or (identical(@answers[at], other.answers[at])
+          and @lowered_from[at] == other.lowered_from[at])
+    }
 }
 
 // A point's neighbors are the nearest points on each side that have answers. Calculations tend to

@@ -470,6 +470,11 @@ fn Scan.judge(edit self, order: Order, reading: Reading, rounds_left: Int) -> Tr
   claim identical(@log, old @log + [Entry { order, reading, trend: result, rounds_left }])
   claim (result is :broken) == not (reading.energy.is_finite() and reading.error.is_finite())
   claim if result is :settled { reading.error <= @tolerance }
+  claim if result is not :broken and reading.error <= @tolerance {
+    if rounds_left == 1 or reading.error <= remedy.target_error(order.step, @tolerance) {
+      result is :settled
+    }
+  }
 
   goal = remedy.next_goal(order.step, reading.error, @tolerance, rounds_left)
   var trend = @watch.observe(reading, goal)
@@ -503,6 +508,7 @@ fn Scan.offer(edit self, order: Order, answer: Answer) -> Bool {
   spec margin = (old @curve).jump_size / 100.0
   claim result
     == if answers[order.point] is some(kept) { kept.energy - answer.energy > margin } else { true }
+  claim if result and answers[order.point] is some(kept) { answer.energy < kept.energy }
   claim identical(
     @curve.answers,
     if result { answers.with_item_at(order.point, some(answer)) } else { answers },
@@ -519,7 +525,12 @@ fn Scan.offer(edit self, order: Order, answer: Answer) -> Bool {
   @ledger.note_solved(order.point, solution)
   is_kept = @curve.offer(order.point, answer, approach_side(order))
   proof still_keeps_lowest(before, accounts, @curve, @ledger.accounts, order.point, solution)
-  if is_kept { @agenda.note_answer(@curve, order.point) }
+
+  if is_kept {
+    @agenda.note_answer(@curve, order.point)
+    proof agenda.far_needs_no_more(before, @curve, @ledger.accounts, @phase, order.point)
+  }
+
   is_kept
 }
 
@@ -532,7 +543,17 @@ fn approach_side(order: Order) -> Side? {
 fn Scan.move_on(edit self, from: Size) {
   require from < @ledger.accounts.size
 
+  claim @ledger.history == old @ledger.history + if @order() is some(next) { [next] } else { [] }
+  claim every point, account in @ledger.accounts {
+    identical(account.solutions, (old @ledger.accounts)[point].solutions)
+  }
+
   claim if @order() is some(next) { next.action.loads_start() }
+  claim if @phase is :sweeping and @order() is some(next) {
+    every point in next.point + 1..@ledger.accounts.size {
+      schedule.is_finished(@curve, @ledger, :sweeping, point)
+    }
+  }
 
   var work = @agenda.find_work(@curve, @ledger, @phase, from)
   while work is none and @phase.next(@sweep_back) is some(phase) {

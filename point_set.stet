@@ -38,9 +38,13 @@ pub fn PointSet.take_all(edit self, edit other: PointSet) {
     @has(point) == ((old self).has(point) or (old other).has(point)) and not other.has(point)
   }
 
-  while other.last_below(other.marks.size) is some(point) {
-    @add_range(point, point + 1)
-    other.remove(point)
+  while other.last_below(other.marks.size) is some(member) {
+    invariant every point: Int {
+      (@has(point) or other.has(point)) == ((old self).has(point) or (old other).has(point))
+    }
+
+    @add_range(member, member + 1)
+    other.remove(member)
   }
 }
 

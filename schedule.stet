@@ -32,7 +32,8 @@ pub spec fn is_real(start: Start, curve: Curve, point: Int) -> Bool {
 }
 
 // A point without an answer has had this step from a fresh guess and from each neighbor's answer.
-// One with an answer has had it from across each jump beside it, unless a larger step solved it.
+// One with an answer has had it from across each jump beside it, and from a neighbor that's passing
+// a lower answer along, unless a larger step solved it.
 // In the sweep it has had it from each neighbor, and from a fresh guess if it's the first or last.
 pub spec fn has_had_every_start(
   curve: Curve,
@@ -59,7 +60,8 @@ spec fn has_had_answer_from(
   if curve.neighbor(point, side) is some(neighbor) and curve.answers[neighbor] is some(answer) {
     if phase is :sweeping
         or curve.answers[point] is none
-        or jump.follows(curve, min(point, neighbor)) {
+        or jump.follows(curve, min(point, neighbor))
+        or curve.was_lowered_from(neighbor, side) {
       has_had(account, :neighbor(SavedAnswer { point: neighbor, round: answer.round }), step)
     }
   }
@@ -84,10 +86,7 @@ pub fn next_attempt(curve: Curve, account: Account, phase: Phase, point: Size) -
   claim if result is some(attempt) { is_real(attempt.start, curve, point) }
   claim if result is some(attempt) { not account.has_tried(attempt.start, attempt.step) }
   claim if result is some(attempt) { account.has_tried_larger(attempt.start, attempt.step) }
-  claim if result is none { has_had_everything(curve, account, phase, point) }
-  claim if result is not none and (curve.answers[point] is none or phase is :sweeping) {
-    not has_had_everything(curve, account, phase, point)
-  }
+  claim (result is none) == has_had_everything(curve, account, phase, point)
 
   for step in Step.all {
     if next_start(curve, account, phase, point, step) is some(start) {
@@ -102,7 +101,7 @@ pub fn next_attempt(curve: Curve, account: Account, phase: Phase, point: Size) -
 fn next_start(curve: Curve, account: Account, phase: Phase, point: Size, step: Step) -> Start? {
   require point < curve.answers.size
 
-  claim if result is none { has_had_every_start(curve, account, phase, point, step) }
+  claim (result is none) == has_had_every_start(curve, account, phase, point, step)
 
   if start_from(curve, phase, point, :left) is some(start)
       and not account.is_done_with(start, step) {
@@ -163,7 +162,14 @@ pub spec fn is_finished(curve: Curve, ledger: Ledger, phase: Phase, point: Size)
 pub fn work_at(curve: Curve, account: Account, phase: Phase, point: Size) -> Request? {
   require point < curve.answers.size
 
-  claim if result is none { needs_nothing(curve, account, phase, point) }
+  claim (result is none) == needs_nothing(curve, account, phase, point)
+  claim if result is some(request) {
+    request.point == point
+      and request.action.loads_start()
+      and is_real(request.start, curve, point)
+      and not account.has_tried(request.start, request.step)
+      and account.has_tried_larger(request.start, request.step)
+  }
 
   has_answer = curve.answers[point] is not none
   if has_answer and phase is :filling { return none }
