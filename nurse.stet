@@ -562,6 +562,13 @@ fn Scan.move_on(edit self, from: Size) {
     work = @agenda.find_work(@curve, @ledger, @phase, 0)
   }
 
+  // It's quicker to prove this before the round is granted.
+  prove if @phase is :sweeping and work is some(request) {
+    every point in request.point + 1..@ledger.accounts.size {
+      schedule.is_finished(@curve, @ledger, :sweeping, point)
+    }
+  }
+
   @watch.reset()
   if work is some(request) { @ledger.grant(request) } else { @ledger.close() }
 }

@@ -85,6 +85,7 @@ proof fn same_jump(
   if curve.neighbor(at, :right) is some(next) {
     same_neighbors(before, curve, point, first, next)
     if curve.neighbor(next, :right) is some(after) {
+      // The first pair looks this far ahead, which is why it takes three answers.
       same_neighbors(before, curve, point, first, after)
     }
 
