@@ -123,7 +123,7 @@ pub fn Curve.was_lowered_from(self, point: Size, side: Side) -> Bool {
 // The part of the curve from a point with an answer to its neighbor, which is at `end`.
 data Segment { end: Size, middle: F64, run: F64, rise: F64, slope: F64 }
 
-fn Curve.segment(self, point: Size, side: Side) -> Segment? {
+inline fn Curve.segment(self, point: Size, side: Side) -> Segment? {
   require point < @answers.size
 
   energy = (try @answers[point]).energy
