@@ -139,7 +139,7 @@ For any readings that you report:
 - **Verdicts.** `working` is followed by an order for the same point, and `gave_up` is only said of a point with no answer. `no_better` leaves a point with its answer, but doesn't confirm it, since the second approach may not have converged.
 - **Reasons.** A point only fails once the scan is over. If it blames a budget, that budget is really spent, as it stands when the scan ends. Both `no_remedy_left` and `too_slow` mean that every remedy was tried. Of those two, it's `too_slow` exactly when the point was at some time called `stalled` while its error fell through all of the last `patience` rounds, or `oscillating` while it did so with no clear swing in the energy, or had no rounds left after a round that was `progressing`, or `settled` with its check still to come. Finding a clear swing, which is two turns of over 1% of `jump_size`, is only tested.
 - **Mistakes.** A report is refused only if it's for the wrong round or has a negative error, and then it changes nothing.
-- **Panics.** No call panics, given values of the header's types and enough memory.
+- **Panics.** No call panics or loops for ever, given values of the header's types and enough memory.
 
 **A remedy counts as tried, and is no longer owed, once it has been ordered for one round.** That's so even if a budget then cut it off, or it was a smaller step that went on from where a larger one left off. So stubbornness and the reasons don't promise that a point had a fair chance, or that it can't be solved. Whether a calculation is rightly called oscillating or stalled is only tested.
 

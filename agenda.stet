@@ -120,6 +120,7 @@ pub fn Agenda.find_work(
 
   var from = max(near - 1, 0)
   loop {
+    decreases @due.size()
     invariant @covers(curve, ledger.accounts, phase) and @set_aside_at == ledger.point_budget
     invariant phase is :sweeping or every other in 0..@point_count {
       if comes_before(other, from, phase, max(near - 1, 0)) { not @due.has(other) }

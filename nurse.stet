@@ -1,8 +1,9 @@
 // Watches a chain of molecular calculations, and says what to do in each round. The C program asks
 // for an order, runs that one round, reports its energy and error, and asks again.
 
-// A panic would abort the C program, and lose the calculations that it has done.
+// A panic would abort the C program, and lose the calculations that it has done. So would a hang.
 must not panic
+must terminate
 
 import ./agenda { Agenda }
 import ./agreement { Agreement, keeps_lowest, still_keeps_lowest }
@@ -557,6 +558,8 @@ fn Scan.move_on(edit self, from: Size) {
 
   var work = @agenda.find_work(@curve, @ledger, @phase, from)
   while work is none and @phase.next(@sweep_back) is some(phase) {
+    decreases Int(Phase.sweeping) - Int(@phase)
+
     @phase = phase
     @agenda = Agenda.new(@ledger.accounts.size)
     work = @agenda.find_work(@curve, @ledger, @phase, 0)

@@ -12,6 +12,8 @@ pub fn PointSet.has(self, point: Int) -> Bool {
   0 <= point < @marks.size and @marks[point] == present
 }
 
+pub spec fn PointSet.size(self) -> Int { @marks.count(mark => mark == present) }
+
 // Adds the points from `from` up to but not including `to`.
 pub fn PointSet.add_range(edit self, from: Size, to: Size) {
   require from <= to <= Size.max_items()
@@ -24,6 +26,7 @@ pub fn PointSet.add_range(edit self, from: Size, to: Size) {
 
 pub fn PointSet.remove(edit self, member: Size) {
   claim every point: Int { @has(point) == ((old self).has(point) and point != member) }
+  claim if (old self).has(member) { @size() < (old self).size() }
 
   if member >= @marks.size { return }
   @marks[member] = absent
@@ -39,6 +42,7 @@ pub fn PointSet.take_all(edit self, edit other: PointSet) {
   }
 
   while other.last_below(other.marks.size) is some(member) {
+    decreases other.size()
     invariant every point: Int {
       (@has(point) or other.has(point)) == ((old self).has(point) or (old other).has(point))
     }
