@@ -109,7 +109,7 @@ A point that had run out of rounds, and now has some, is taken up again in its t
 - **A jump may be shown one pair away from the wrong answer.** So with the sweep off, any remaining jump is a reason to run again with it on, even if its pair is `agreed`. An unrestricted chain of eight hydrogen atoms, in steps of 0.25 bohr, ends 0.016 hartree too high at 2 bohr. The only sign is an `agreed` jump between 2.25 and 2.5, and the sweep mends it.
 - **A smooth curve isn't always the lowest one.** If a scan stays on a higher solution from end to end, there's no jump to find. The sweep helps, but a lower solution that no start leads to is still missed, so `agreed` doesn't prove that a curve is the lowest.
 - **One attempt may spend all of a point's budget,** and leave nothing for a rescue, a second approach or the sweep. A slow one can, and so can one that runs away with its energy falling and its error growing.
-- **Many thousands of failed points make a scan slow.** The time grows with the square of their number, and 16,000 take about 5 s in all, or up to twice that with the sweep.
+- **A very long stretch of failed points makes a scan slow.** The time grows with the square of their number, whether or not they've spent their budgets. 16,000 in a row take about 0.1 s in all, and 100,000 about 3 s.
 - **The lower energy is always the better answer,** so a scan can't be made to follow an excited state.
 - **A smaller step is the only aid that's ordered.** Any other, such as a level shift, is up to your program, and has to be off whenever the step is `full`.
 - **There's one tolerance,** and it's for the error that you report. If the energy has to stop changing too, fold that into the error.
@@ -152,4 +152,4 @@ The only checks at run time are on what you pass in: the settings, the positions
 - The order of the remedies, passing a lower answer along, and which reason is given when several are true. tests/audit.tests checks the first two on generated scans, against its own books, with fixed budgets and with ones that change, and tests/two_solutions.tests checks that a lower solution is followed to its end.
 - That a scan gives the same orders with the sweep on as with it off, until the sweep begins, and that the sweep orders nothing that isn't owed. The audit gives the same reports to a scan of each kind, and compares their orders and their final answers.
 - That the allowance for bending at the ends of a curve is a sensible one. Examples and a plain model, which the audit also uses, check where the jumps are.
-- The C interface, the demo and the first example above. The toy molecule's curve is compared with a plain search on some 540 grids, and on one of 100,000 points, each with the sweep off and on. A sweep of 100,000 easy points has to take under 5 s, even with new budgets in every round. The two functions that change the budgets above are only compiled. The only real chemistry so far has been trials by hand, with small Hartree-Fock programs for chains of hydrogen atoms. REVIEWS.md has the latest.
+- The C interface, the demo and the first example above. The toy molecule's curve is compared with a plain search on some 540 grids, and on one of 100,000 points, each with the sweep off and on. A sweep of 100,000 easy points has to take under 5 s, even with new budgets in every round, and so do 24 drawn scans of that size with up to 16,000 points that stall or fail. The two functions that change the budgets above are only compiled. The only real chemistry so far has been trials by hand, with small Hartree-Fock programs for chains of hydrogen atoms. REVIEWS.md has the latest.
