@@ -152,4 +152,4 @@ The only checks at run time are on what you pass in: the settings, the positions
 - The order of the remedies, passing a lower answer along, and which reason is given when several are true. tests/audit.tests checks the first two on generated scans, against its own books, with fixed budgets and with ones that change, and tests/two_solutions.tests checks that a lower solution is followed to its end.
 - That a scan gives the same orders with the sweep on as with it off, until the sweep begins, and that the sweep orders nothing that isn't owed. The audit gives the same reports to a scan of each kind, and compares their orders and their final answers.
 - That the allowance for bending at the ends of a curve is a sensible one. Examples and a plain model, which the audit also uses, check where the jumps are.
-- The C interface, the demo and the first example above. The toy molecule's curve is compared with a plain search on some 540 grids, and on one of 100,000 points, each with the sweep off and on. A sweep of 100,000 easy points has to take under 5 s, even with new budgets in every round, and so do 24 drawn scans of that size with up to 16,000 points that stall or fail. The two functions that change the budgets above are only compiled. The only real chemistry so far has been trials by hand, with small Hartree-Fock programs for chains of hydrogen atoms. REVIEWS.md has the latest.
+- The C interface, the demo and the first example above. The toy molecule's curve is compared with a plain search on some 540 grids, and on one of 100,000 points, each with the sweep off and on. A sweep of 100,000 easy points has to take under 5 s, even with new budgets in every round, and so do 24 drawn scans of that size with up to 16,000 points that stall or fail. The two functions that change the budgets above are only compiled. The only real chemistry so far has been trials by hand, with small Hartree-Fock programs for chains of hydrogen atoms.
