@@ -1,48 +1,9 @@
 // Changes the budgets of small scans as they run, and checks the rounds and outcomes that follow.
 
-import ../nurse { Outcome, Reason, Reply, Scan, Settings, Status, Verdict }
+import ../nurse { Reason, Reply, Settings }
 import ../orders { Action, Order, Step }
 import ../trend { Trend }
-
-const usual = Settings {
-  tolerance: 1e-8,
-  jump_size: 0.01,
-  point_budget: 1000,
-  scan_budget: 1000,
-  patience: 8,
-}
-
-// `from` is the point that a round started from, or none for a fresh guess.
-data Round { point: Int, from: Int?, action: Action, step: Step, verdict: Verdict }
-
-fn scan_of(count: Size, settings: Settings = usual) -> Scan {
-  Scan.new(List.filled_by(count, i => F64(i)), settings)
-}
-
-fn source(order: Order) -> Int? {
-  if order.start is :neighbor(saved) { saved.point } else { none }
-}
-
-// Reports an energy of 0 and these errors until round `until` is waiting or the scan is over.
-// Returns the rounds that it reported.
-fn run(edit scan: Scan, error_of: fn(Order) -> F64, until: Int? = none) -> List<Round> {
-  var rounds = List<Round>()
-  while scan.order() is some(order) and order.round != until {
-    Order { point, action, step, .. } = order
-    verdict = scan.report(order.round, 0.0, error_of(order)).verdict
-    rounds.push(Round { point, from: source(order), action, step, verdict })
-  }
-
-  rounds
-}
-
-fn status(scan: Scan, point: Int) -> Status {
-  (scan.outcome(point) else panic("no such point")).status
-}
-
-fn failed(reason: Reason, rounds: Int) -> Outcome { Outcome { status: :failed(reason), rounds } }
-
-fn easy(_order: Order) -> F64 { 0.0 }
+import ./helpers { Round, easy, failed, run, scan_of, source, status, usual }
 
 test "a scan budget that's raised in the last round lets the scan go on" {
   var scan = scan_of(4, Settings { ..usual, scan_budget: 2 })
@@ -70,7 +31,9 @@ test "a lowered scan budget leaves the waiting order, and ends the scan early" {
   expect scan.outcome(3) == failed(:scan_budget_spent, 0)
 }
 
-fn five_rounds(order: Order) -> F64 { [0.1, 0.01, 0.001, 0.0001, 0.0][order.round - 1] }
+fn five_rounds(order: Order, _start: F64?) -> (F64, F64) {
+  (0.0, [0.1, 0.01, 0.001, 0.0001, 0.0][order.round - 1])
+}
 
 test "a point carries on if its budget is raised in its last round" {
   var scan = scan_of(1, Settings { ..usual, point_budget: 3 })
@@ -92,14 +55,14 @@ test "the waiting round is judged by the time that the new budgets leave" {
   // After eight rounds, it needs 168 more.
   (before, after, expected) = each((175, 176, Trend.progressing), (176, 175, Trend.stalled))
   var scan = scan_of(1, Settings { ..usual, point_budget: before, scan_budget: before })
-  _ = run(edit scan, order => (0.9).powi(order.round - 1), until: 8)
+  _ = run(edit scan, (order, _) => (0.0, (0.9).powi(order.round - 1)), until: 8)
   (point_budget, scan_budget) = each((after, 1000), (1000, after))
   scan.set_budgets(point_budget, scan_budget)
   expect scan.report(8, 0.0, (0.9).powi(7)).trend == expected
 }
 
-fn needs_point_2(order: Order) -> F64 {
-  if order.point == 1 and source(order) != 2 { F64.nan() } else { 0.0 }
+fn needs_point_2(order: Order, _start: F64?) -> (F64, F64) {
+  (0.0, if order.point == 1 and source(order) != 2 { F64.nan() } else { 0.0 })
 }
 
 test "a point that had run out of rounds is rescued with its new ones" {
@@ -114,16 +77,11 @@ test "a point that had run out of rounds is rescued with its new ones" {
 
 test "the sweep turns back to a point that it had left without rounds" {
   var scan = scan_of(3, Settings { ..usual, point_budget: 2, sweep_back: true })
-  early = run(edit scan, order => if order.round == 4 { F64.nan() } else { 0.0 }, until: 6)
-  approach = Round {
-    point: 2,
-    from: none,
-    action: :second_approach,
-    step: :full,
-    verdict: :no_better,
-  }
-
-  expect early[3..] == [approach, Round { ..approach, point: 1, from: 2 }]
+  early =
+    run(edit scan, (order, _) => (0.0, if order.round == 4 { F64.nan() } else { 0.0 }), until: 6)
+  approach = Round { point: 2, from: none, action: :second_approach, verdict: :no_better }
+  expect early[3..]
+    == [Round { ..approach, trend: :broken }, Round { ..approach, point: 1, from: 2 }]
 
   var expected: List<Round> = [Round { ..approach, point: 0, from: 1 }]
   if each(true, false) {
@@ -134,8 +92,8 @@ test "the sweep turns back to a point that it had left without rounds" {
   expect run(edit scan, easy) == expected
 }
 
-fn hopeless_first(order: Order) -> F64 {
-  if order.point == 0 { F64.nan() } else { 0.0 }
+fn hopeless_first(order: Order, _start: F64?) -> (F64, F64) {
+  (0.0, if order.point == 0 { F64.nan() } else { 0.0 })
 }
 
 test "a point that's taken up again gets its remedies, and doesn't blame a budget with rounds left" {
@@ -157,8 +115,8 @@ test "a point that's far behind the waiting order gets its new rounds after the 
 }
 
 // Only round 5 doesn't break down, and that's point 0's last remedy.
-fn late_hope(order: Order) -> F64 {
-  if order.round == 5 { 0.1 } else { F64.nan() }
+fn late_hope(order: Order, _start: F64?) -> (F64, F64) {
+  (0.0, if order.round == 5 { 0.1 } else { F64.nan() })
 }
 
 test "a point that its old budget cut off in its last remedy is too slow, and blames no budget" {
@@ -170,12 +128,12 @@ test "a point that its old budget cut off in its last remedy is too slow, and bl
 }
 
 // Point 0's error halves in every round of its first attempt, and its other remedies break down.
-fn only_first_attempt(order: Order) -> F64 {
-  if order.point == 1 { return 0.0 }
+fn only_first_attempt(order: Order, _start: F64?) -> (F64, F64) {
+  if order.point == 1 { return (0.0, 0.0) }
   if order.start is :fresh_guess and order.step is :full {
-    0.1 / (2.0).powi(order.round)
+    (0.0, 0.1 / (2.0).powi(order.round))
   } else {
-    F64.nan()
+    (0.0, F64.nan())
   }
 }
 
