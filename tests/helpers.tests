@@ -1,7 +1,7 @@
 // What the tests of whole scans share. Like a caller in C, it only uses the exported calls.
 
 import ../nurse { Outcome, Reason, Reply, Scan, Settings, Status, Verdict }
-import ../orders { Action, Order, Step }
+import ../orders { Action, Order, SavedAnswer, Start, Step }
 import ../trend { Trend }
 
 pub const usual = Settings {
@@ -37,7 +37,7 @@ pub fn saved_energy(scan: Scan, point: Int) -> F64? {
 
 // Returns the point that an order starts from, or none for a fresh guess.
 pub fn source(order: Order) -> Int? {
-  if order.start is :neighbor(saved) { saved.point } else { none }
+  if order.start is :neighbor(answer) { answer.point } else { none }
 }
 
 // An order and its reply. `from` is the order's source.
@@ -77,3 +77,62 @@ pub fn run(
 
 // Every round converges on an energy of 0.
 pub fn easy(_order: Order, _start: F64?) -> (F64, F64) { (0.0, 0.0) }
+
+// The rest are for a test that reports each round by hand, with the `hasty` settings.
+
+pub fn waiting(scan: Scan) -> Order { scan.order() else panic("the scan is over") }
+
+pub fn next_move(scan: Scan) -> (Action, Step) { (waiting(scan).action, waiting(scan).step) }
+
+pub fn next_start(scan: Scan) -> (Int, Action, Start) {
+  order = waiting(scan)
+  (order.point, order.action, order.start)
+}
+
+// Names the answer that a point got in that round.
+pub fn saved(point: Size, round: Int) -> Start { :neighbor(SavedAnswer { point, round }) }
+
+// Reports on the order that's waiting.
+pub fn tell(edit scan: Scan, energy: F64, error: F64) -> Reply {
+  scan.report(waiting(scan).round, energy, error)
+}
+
+// Reports a round that's accepted.
+pub fn settle(edit scan: Scan, energy: F64 = 0.0) {
+  expect tell(edit scan, energy, 0.0).verdict == :accepted
+}
+
+// Reports a swinging energy until the library notices.
+pub fn oscillate(edit scan: Scan, error: F64 = 0.5) -> Reply {
+  for round in 0..3 {
+    expect tell(edit scan, F64(round % 2), error).trend == :progressing
+  }
+
+  tell(edit scan, 1.0, error)
+}
+
+// Reports a level energy until the library notices.
+pub fn stall(edit scan: Scan, error: F64 = 0.5) -> Reply {
+  for _ in 0..3 { expect tell(edit scan, 0.0, error).trend == :progressing }
+  tell(edit scan, 0.0, error)
+}
+
+// Stalls at every step size, which takes 20 rounds.
+pub fn stall_for_good(edit scan: Scan) {
+  for _ in 0..4 { expect stall(edit scan).verdict == :working }
+  expect stall(edit scan).verdict == :gave_up
+}
+
+// These energies jump after point 3.
+pub const cliff = [0.0, 0.0, 0.0, 0.0, -1.0, -1.0, -1.0]
+
+// Returns a scan whose points have just been accepted, in one round each.
+pub fn finished_curve(energies: [F64], settings: Settings = hasty) -> Scan {
+  var scan = scan_of(energies.size, settings)
+  for point, energy in energies {
+    expect waiting(scan).point == point and waiting(scan).action == :begin
+    settle(edit scan, energy)
+  }
+
+  scan
+}
