@@ -255,72 +255,6 @@ test "failed points are rescued one after another, once a later one succeeds" {
   expect next_start(scan) == (3, :begin, saved(2, 41))
 }
 
-// Reports a level energy with each of these errors, and returns the last reply.
-fn creep(edit scan: Scan, errors: [F64] = [0.5, 0.499, 0.498, 0.497]) -> Reply {
-  errors.map(error => tell(edit scan, 0.0, error))[errors.size - 1]
-}
-
-test "any one of a point's stalls makes it too slow, if the error fell in each of its rounds" {
-  (errors, reason) = each(
-    ([0.6, 0.599, 0.598, 0.597], Reason.too_slow),
-    ([0.6, 0.6, 0.598, 0.597], Reason.no_remedy_left),
-    ([0.6, 0.599, 0.598, 0.598], Reason.no_remedy_left),
-  )
-  slow = each(0..5)
-  var scan = scan_of(1, hasty)
-  for n in 0..5 {
-    expect creep(edit scan, if n == slow { errors } else { [0.5; 4] }).trend == :stalled
-  }
-
-  expect status(scan, 0) == :failed(reason)
-}
-
-test "the rounds before those that a stall was judged on don't count" {
-  var scan = scan_of(1, hasty)
-  expect creep(edit scan, [9.0, 9.0, 0.5, 0.499, 0.498, 0.497]).trend == :stalled
-  for _ in 0..4 { _ = stall(edit scan) }
-  expect status(scan, 0) == :failed(:too_slow)
-}
-
-test "an oscillation is too slow unless its energy turns twice by over 1% of the jump size" {
-  (energies, reason) = each(
-    ([0.0, 0.0001, 0.0, 0.0001], Reason.too_slow),
-    ([0.0, 0.000101, 0.0, 0.000101], Reason.no_remedy_left),
-    ([0.0, 1.0, 0.0, 0.0001], Reason.too_slow),
-  )
-  var scan = scan_of(1, hasty)
-  trends = List.filled_by(4, n => tell(edit scan, energies[n], (0.99).powi(n)).trend)
-  expect trends[3] == :oscillating
-  for _ in 0..4 { _ = stall(edit scan) }
-  expect status(scan, 0) == :failed(reason)
-}
-
-test "a stall is too slow even if its energy turned once, by any amount" {
-  var scan = scan_of(1, hasty)
-  trends = List.filled_by(4, n => tell(edit scan, F64(n % 3), (0.99).powi(n)).trend)
-  expect trends[3] == :stalled
-  for _ in 0..4 { _ = stall(edit scan) }
-  expect status(scan, 0) == :failed(:too_slow)
-}
-
-test "a falling error isn't too slow if its energy clearly swings, or it gets its check" {
-  var scan = scan_of(1, hasty)
-  trends = List.filled_by(4, n => tell(edit scan, F64(n % 2), (0.99).powi(n)).trend)
-  expect trends[3] == :oscillating
-  expect creep(edit scan, [9.003e-9, 9.002e-9, 9.001e-9, 9e-9]).trend == :settled
-  for _ in 0..4 { _ = stall(edit scan) }
-  expect status(scan, 0) == :failed(:no_remedy_left)
-}
-
-test "a point stays too slow through a rescue, and no other point is called so" {
-  var scan = scan_of(3, hasty)
-  for _ in 0..5 { _ = creep(edit scan) }
-  settle(edit scan)
-  expect next_start(scan) == (0, :restart, saved(1, 21))
-  while scan.order() is not none { _ = stall(edit scan) }
-  expect (status(scan, 0), status(scan, 2)) == (:failed(:too_slow), :failed(:no_remedy_left))
-}
-
 test "a hopeless point gets each start with each step, and the scan goes on past it" {
   var scan = scan_of(3, hasty), attempts = List<(orders.Start, orders.Step)>()
   while scan.order() is some(order) {

@@ -78,6 +78,37 @@ pub fn run(
 // Every round converges on an energy of 0.
 pub fn easy(_order: Order, _start: F64?) -> (F64, F64) { (0.0, 0.0) }
 
+// `changes` has every order after the first that doesn't just carry on. `trends` is by round.
+pub data Story { changes: List<(Int, Action, Step)>, trends: Map<Int, Trend>, outcome: Outcome }
+
+// Runs a scan of one point to its end. `calculate` takes the round's number and the answer
+// x, and returns the energy and the change that's proposed. A fresh guess is 1.
+pub fn refine(calculate: fn(Int, F64) -> (F64, F64), settings: Settings = usual) -> Story {
+  var scan = scan_of(1, settings), x = 0.0
+  rounds = run(edit scan, (order, _) => {
+    if order.action.loads_start() { x = 1.0 }
+    (energy, change) = calculate(order.round, x)
+    x += order.step.fraction() * change
+    (energy, change.abs())
+  })
+
+  var changes = List<(Int, Action, Step)>(), trends = Map<Int, Trend>()
+  for i, round in rounds {
+    expect round.from is none
+    if round.action is not :begin | :carry_on { changes.push((i + 1, round.action, round.step)) }
+    trends[i + 1] = round.trend
+  }
+
+  Story { changes, trends, outcome: scan.outcome(0) else panic("no such point") }
+}
+
+pub const only_smaller_steps: List<(Int, Action, Step)> = [
+  (9, :smaller_steps, :half),
+  (17, :smaller_steps, :quarter),
+  (25, :smaller_steps, :eighth),
+  (33, :smaller_steps, :sixteenth),
+]
+
 // The rest are for a test that reports each round by hand, with the `hasty` settings.
 
 pub fn waiting(scan: Scan) -> Order { scan.order() else panic("the scan is over") }
