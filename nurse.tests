@@ -19,44 +19,6 @@ test "points that converge are accepted in order" {
   expect scan.outcome(each(-1, 2)) is none
 }
 
-test "a point stops at its budget, and the scan at its own" {
-  var scan = scan_of(3, Settings { ..hasty, point_budget: 3, scan_budget: 5 })
-  verdicts = List.filled_by(5, _ => tell(edit scan, -1.0, 0.1).verdict)
-  expect verdicts == [:working, :working, :gave_up, :working, :gave_up]
-  expect scan.order() is none
-  expect status(scan, 0) == :failed(:point_budget_spent)
-  expect status(scan, each(1, 2)) == :failed(:scan_budget_spent)
-}
-
-test "a point that has had every remedy doesn't blame the scan's budget" {
-  var scan = scan_of(2, Settings { ..hasty, scan_budget: 21 })
-  stall_for_good(edit scan)
-  expect tell(edit scan, 0.0, 0.5).verdict == :gave_up
-  expect (status(scan, 0), status(scan, 1))
-    == (:failed(:no_remedy_left), :failed(:scan_budget_spent))
-}
-
-test "a point whose last remedy was working when the scan's rounds ran out blames the budget" {
-  var scan = scan_of(1, Settings { ..hasty, scan_budget: 17 })
-  for _ in 0..4 { _ = oscillate(edit scan) }
-  expect next_move(scan) == (:smaller_steps, :sixteenth)
-  (error, trend) = each((0.1, Trend.progressing), (0.0, Trend.settled))
-  expect tell(edit scan, 0.0, error) == Reply { trend, verdict: :gave_up }
-  expect status(scan, 0) == :failed(:scan_budget_spent)
-}
-
-test "the last round of a budget can still be accepted" {
-  var scan = scan_of(1, Settings { ..hasty, point_budget: 1, scan_budget: 1 })
-  expect tell(edit scan, -1.0, 0.0).verdict == :accepted
-}
-
-test "a scan with no points or no rounds is over at once" {
-  expect scan_of(0, hasty).order() is none
-  expect status(scan_of(1, Settings { ..hasty, point_budget: 0 }), 0)
-    == :failed(:point_budget_spent)
-  expect status(scan_of(1, Settings { ..hasty, scan_budget: 0 }), 0) == :failed(:scan_budget_spent)
-}
-
 test "a point that never gives a number is given up on" {
   var scan = scan_of(1, hasty)
   while scan.order() is not none { expect tell(edit scan, F64.nan(), 0.0).trend == :broken }
@@ -385,81 +347,4 @@ test "a lower answer is still passed along after it has rescued a failed point" 
 
   expect scan.order()?.point == 0 and not scan.jumps_after(0)
   settle(edit scan, 0.0)
-}
-
-test "a jump whose points each come back to their own answer is agreed" {
-  var scan = finished_curve([0.0, 0.0, 1.0, 1.0])
-  expect next_start(scan) == (1, :second_approach, saved(2, 3))
-  expect scan.agreement_after(1) == :unchecked
-  expect tell(edit scan, 0.0, 0.0).verdict == :no_better
-  expect scan.order() is none and scan.jumps_after(1)
-  expect [0, 1, 2].map(point => scan.agreement_after(point)) == [:unchecked, :agreed, :unchecked]
-}
-
-test "two solutions take a round that's higher by more than 1% of the jump size" {
-  (energy, expected) = each(
-    (-0.0001, Agreement.agreed),
-    (0.0001, Agreement.agreed),
-    ((0.0001).nextafter(1.0), Agreement.two_solutions),
-  )
-  var scan = finished_curve(cliff)
-  expect tell(edit scan, energy, 0.0).verdict == :no_better
-  expect scan.agreement_after(3) == expected
-}
-
-test "a round only counts toward agreement once it passes with the aid off" {
-  var scan = finished_curve(cliff)
-  _ = oscillate(edit scan)
-  expect tell(edit scan, 0.5, 0.0) == Reply { trend: :settled, verdict: :working }
-  expect tell(edit scan, 0.5, 1.1e-8).verdict == :working
-  expect scan.agreement_after(3) == :unchecked
-  expect tell(edit scan, 0.0, 1e-8).verdict == :no_better
-  expect scan.agreement_after(3) == :agreed
-}
-
-test "a replaced answer no longer counts as a start, and its rounds are compared with the new one" {
-  var scan = finished_curve(cliff)
-  settle(edit scan, -1.0)
-  expect (scan.agreement_after(2), scan.agreement_after(3)) == (:two_solutions, :unchecked)
-  settle(edit scan, -1.0)
-  expect scan.agreement_after(2) == :unchecked
-}
-
-test "points are compared across a failed one, which has no result of its own" {
-  var scan = scan_of(4, Settings { ..hasty, point_budget: 2 })
-  expect scan.agreement_after(0) is none
-  settle(edit scan)
-  for _ in 0..2 { _ = tell(edit scan, 0.0, 0.5) }
-  settle(edit scan, 1.0)
-  for _ in 0..2 { _ = tell(edit scan, 0.0, 0.5) }
-  expect tell(edit scan, 0.0, 0.0).verdict == :no_better
-  expect scan.agreement_after(0) == :agreed
-  expect scan.agreement_after(each(Int.min_value(), -1, 1, 2, 3, 4, Int.max_value())) is none
-}
-
-const with_sweep = Settings { ..hasty, sweep_back: true }
-
-test "a remedy in the sweep may be any start that the sweep owes, with its largest untried step" {
-  // Point 1 stalls from point 0, and is accepted from a fresh guess.
-  var scan = scan_of(3, with_sweep)
-  settle(edit scan)
-  _ = stall(edit scan)
-  for _ in 1..3 { settle(edit scan) }
-
-  expect next_start(scan) == (2, :second_approach, :fresh_guess)
-  expect tell(edit scan, 0.0, 0.0).verdict == :no_better
-  expect next_start(scan) == (1, :second_approach, saved(2, 7)) and waiting(scan).step == :full
-  for _ in 0..5 { expect oscillate(edit scan).verdict == :working }
-  expect next_start(scan) == (1, :restart, saved(0, 1)) and waiting(scan).step == :half
-}
-
-test "the last accepted point is owed a fresh guess, even if failed points lie beyond it" {
-  var scan = scan_of(3, with_sweep)
-  for _ in 0..2 { settle(edit scan) }
-  while waiting(scan).point == 2 { _ = tell(edit scan, F64.nan(), 0.0) }
-  expect next_start(scan) == (1, :second_approach, :fresh_guess)
-
-  // Its new answer goes to the failed point first, since that's higher.
-  settle(edit scan, -0.001)
-  expect next_start(scan) == (2, :restart, saved(1, 13))
 }

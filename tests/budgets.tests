@@ -1,9 +1,50 @@
-// Changes the budgets of small scans as they run, and checks the rounds and outcomes that follow.
+// What happens when a budget runs out, and when the budgets are changed as a scan runs.
 
 import ../nurse { Reason, Reply, Settings }
 import ../orders { Action, Order, Step }
 import ../trend { Trend }
-import ./helpers { Round, easy, failed, run, scan_of, source, status, usual }
+import ./helpers {
+  Round, easy, failed, hasty, next_move, oscillate, run, scan_of, source, stall_for_good, status,
+  tell, usual,
+}
+
+test "a point stops at its budget, and the scan at its own" {
+  var scan = scan_of(3, Settings { ..hasty, point_budget: 3, scan_budget: 5 })
+  verdicts = List.filled_by(5, _ => tell(edit scan, -1.0, 0.1).verdict)
+  expect verdicts == [:working, :working, :gave_up, :working, :gave_up]
+  expect scan.order() is none
+  expect status(scan, 0) == :failed(:point_budget_spent)
+  expect status(scan, each(1, 2)) == :failed(:scan_budget_spent)
+}
+
+test "a point that has had every remedy doesn't blame the scan's budget" {
+  var scan = scan_of(2, Settings { ..hasty, scan_budget: 21 })
+  stall_for_good(edit scan)
+  expect tell(edit scan, 0.0, 0.5).verdict == :gave_up
+  expect (status(scan, 0), status(scan, 1))
+    == (:failed(:no_remedy_left), :failed(:scan_budget_spent))
+}
+
+test "a point whose last remedy was working when the scan's rounds ran out blames the budget" {
+  var scan = scan_of(1, Settings { ..hasty, scan_budget: 17 })
+  for _ in 0..4 { _ = oscillate(edit scan) }
+  expect next_move(scan) == (:smaller_steps, :sixteenth)
+  (error, trend) = each((0.1, Trend.progressing), (0.0, Trend.settled))
+  expect tell(edit scan, 0.0, error) == Reply { trend, verdict: :gave_up }
+  expect status(scan, 0) == :failed(:scan_budget_spent)
+}
+
+test "the last round of a budget can still be accepted" {
+  var scan = scan_of(1, Settings { ..hasty, point_budget: 1, scan_budget: 1 })
+  expect tell(edit scan, -1.0, 0.0).verdict == :accepted
+}
+
+test "a scan with no points or no rounds is over at once" {
+  expect scan_of(0, hasty).order() is none
+  expect status(scan_of(1, Settings { ..hasty, point_budget: 0 }), 0)
+    == :failed(:point_budget_spent)
+  expect status(scan_of(1, Settings { ..hasty, scan_budget: 0 }), 0) == :failed(:scan_budget_spent)
+}
 
 test "a scan budget that's raised in the last round lets the scan go on" {
   var scan = scan_of(4, Settings { ..usual, scan_budget: 2 })

@@ -1,5 +1,6 @@
 // What the tests of whole scans share. Like a caller in C, it only uses the exported calls.
 
+import ../agreement { Agreement }
 import ../nurse { Outcome, Reason, Reply, Scan, Settings, Status, Verdict }
 import ../orders { Action, Order, SavedAnswer, Start, Step }
 import ../trend { Trend }
@@ -18,6 +19,8 @@ pub const tight = Settings { ..usual, point_budget: 200 }
 // A calculation is judged after only four rounds, which suits a test that reports each one by hand.
 pub const hasty = Settings { ..tight, scan_budget: 10_000, patience: 4 }
 
+pub const swept = Settings { ..usual, sweep_back: true }
+
 // Begins a scan whose positions are 0, 1, 2 and so on.
 pub fn scan_of(count: Size, settings: Settings = usual) -> Scan {
   Scan.new(List.filled_by(count, i => F64(i)), settings)
@@ -35,6 +38,17 @@ pub fn saved_energy(scan: Scan, point: Int) -> F64? {
   if status(scan, point) is :accepted(answer) { answer.energy } else { none }
 }
 
+// Returns how each pair of neighbors compares.
+pub fn pairs(scan: Scan) -> List<Agreement> {
+  points(scan).filter_map(point => scan.agreement_after(point))
+}
+
+pub fn points(scan: Scan) -> List<Int> {
+  var found = List<Int>()
+  while scan.outcome(found.size) is not none { found.push(found.size) }
+  found
+}
+
 // Returns the point that an order starts from, or none for a fresh guess.
 pub fn source(order: Order) -> Int? {
   if order.start is :neighbor(answer) { answer.point } else { none }
@@ -48,6 +62,10 @@ pub data Round {
   step: Step = :full,
   trend: Trend = :settled,
   verdict: Verdict,
+}
+
+pub fn approach(point: Int, from: Int?, verdict: Verdict = :no_better) -> Round {
+  Round { point, from, action: :second_approach, verdict }
 }
 
 // Reports on each order until round `until` is waiting or the scan is over, and returns those

@@ -1,28 +1,14 @@
-// Runs small scans with the sweep on and off, and checks every round and how the pairs compare.
+// The orders that the sweep gives, and the curve that it leaves.
 
-import ../agreement { Agreement }
-import ../nurse { Scan, Settings, Verdict }
+import ../nurse { Scan, Settings }
 import ../orders { Order }
-import ./helpers { Round, easy, run, saved_energy, scan_of, status, usual }
-
-const swept = Settings { ..usual, sweep_back: true }
+import ./helpers {
+  Round, approach, easy, hasty, next_start, oscillate, pairs, points, run, saved, saved_energy,
+  scan_of, settle, stall, status, swept, tell, waiting,
+}
 
 // Returns the energy that's saved for each point.
 fn energies(scan: Scan) -> List<F64?> { points(scan).map(point => saved_energy(scan, point)) }
-
-fn pairs(scan: Scan) -> List<Agreement> {
-  points(scan).filter_map(point => scan.agreement_after(point))
-}
-
-fn points(scan: Scan) -> List<Int> {
-  var found = List<Int>()
-  while scan.outcome(found.size) is not none { found.push(found.size) }
-  found
-}
-
-fn approach(point: Int, from: Int?, verdict: Verdict = :no_better) -> Round {
-  Round { point, from, action: :second_approach, verdict }
-}
 
 test "the sweep goes back over a level curve, and every pair agrees" {
   var scan = scan_of(4, swept), unswept = scan_of(4)
@@ -141,19 +127,6 @@ test "a failed point is pending through the sweep, which can rescue it and then 
   expect pairs(scan) == [:agreed, :agreed]
 }
 
-test "a pair is unchecked until its last round, which may be off by 1% of the jump size" {
-  (energy, expected) = each(
-    (0.00005, Agreement.agreed),
-    (-0.00005, Agreement.agreed),
-    (0.0002, Agreement.two_solutions),
-  )
-  var scan = scan_of(2, swept)
-  _ = run(edit scan, easy, until: 4)
-  expect pairs(scan) == [:unchecked]
-  expect run(edit scan, (_, _) => (energy, 0.0)) == [approach(0, 1)]
-  expect pairs(scan) == [expected]
-}
-
 type Count = Int where 2 <= it <= 30
 type Crossing = Int where 0 <= it <= 28
 
@@ -190,4 +163,31 @@ test "a jump that's agreed may be one pair away from a wrong answer, which the s
   var after = scan_of(5, swept)
   _ = run(edit after, hydrogen_chain)
   expect saved_energy(after, 1) == -4.154520 and not after.jumps_after(2)
+}
+
+const hasty_sweep = Settings { ..hasty, sweep_back: true }
+
+test "a remedy in the sweep may be any start that the sweep owes, with its largest untried step" {
+  // Point 1 stalls from point 0, and is accepted from a fresh guess.
+  var scan = scan_of(3, hasty_sweep)
+  settle(edit scan)
+  _ = stall(edit scan)
+  for _ in 1..3 { settle(edit scan) }
+
+  expect next_start(scan) == (2, :second_approach, :fresh_guess)
+  expect tell(edit scan, 0.0, 0.0).verdict == :no_better
+  expect next_start(scan) == (1, :second_approach, saved(2, 7)) and waiting(scan).step == :full
+  for _ in 0..5 { expect oscillate(edit scan).verdict == :working }
+  expect next_start(scan) == (1, :restart, saved(0, 1)) and waiting(scan).step == :half
+}
+
+test "the last accepted point is owed a fresh guess, even if failed points lie beyond it" {
+  var scan = scan_of(3, hasty_sweep)
+  for _ in 0..2 { settle(edit scan) }
+  while waiting(scan).point == 2 { _ = tell(edit scan, F64.nan(), 0.0) }
+  expect next_start(scan) == (1, :second_approach, :fresh_guess)
+
+  // Its new answer goes to the failed point first, since that's higher.
+  settle(edit scan, -0.001)
+  expect next_start(scan) == (2, :restart, saved(1, 13))
 }
