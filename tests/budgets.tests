@@ -116,6 +116,21 @@ test "a point that had run out of rounds is rescued with its new ones" {
   ]
 }
 
+test "a raise that's taken back before the report gives no round" {
+  var scan = scan_of(4, Settings { ..usual, point_budget: 2 })
+  _ = run(edit scan, needs_point_2, until: 5)
+  scan.set_budgets(3, 1000)
+
+  last = Round { point: 3, from: 2, action: :begin, verdict: :accepted }
+  if each(true, false) {
+    scan.set_budgets(2, 1000)
+    expect run(edit scan, needs_point_2) == [last]
+    expect scan.outcome(1) == failed(:point_budget_spent, 2)
+  } else {
+    expect run(edit scan, needs_point_2) == [last, Round { ..last, point: 1, action: :restart }]
+  }
+}
+
 test "the sweep turns back to a point that it had left without rounds" {
   var scan = scan_of(3, Settings { ..usual, point_budget: 2, sweep_back: true })
   early =
@@ -166,6 +181,23 @@ test "a point that its old budget cut off in its last remedy is too slow, and bl
   scan.set_budgets(20, each(1000, 7))
   _ = run(edit scan, late_hope)
   expect scan.outcome(0) == failed(:too_slow, 5)
+}
+
+// Only each point's last remedy doesn't break down.
+fn two_late_hopes(order: Order, _start: F64?) -> (F64, F64) {
+  if order.round is 5 | 10 { (0.0, 0.1) } else { (F64.nan(), F64.nan()) }
+}
+
+test "two points that different budgets cut off each get their own reason" {
+  (point_budget, first, second) = each(
+    (20, Reason.too_slow, Reason.scan_budget_spent),
+    (5, Reason.point_budget_spent, Reason.point_budget_spent),
+  )
+  var scan = scan_of(2, Settings { ..usual, point_budget: 5 })
+  _ = run(edit scan, two_late_hopes, until: 6)
+  scan.set_budgets(point_budget, 10)
+  _ = run(edit scan, two_late_hopes)
+  expect scan.outcome(0) == failed(first, 5) and scan.outcome(1) == failed(second, 5)
 }
 
 // Point 0's error halves in every round of its first attempt, and its other remedies break down.

@@ -43,6 +43,9 @@ pub fn pairs(scan: Scan) -> List<Agreement> {
   points(scan).filter_map(point => scan.agreement_after(point))
 }
 
+// Returns the points after which the curve jumps.
+pub fn jumps(scan: Scan) -> List<Int> { points(scan).filter(point => scan.jumps_after(point)) }
+
 pub fn points(scan: Scan) -> List<Int> {
   var found = List<Int>()
   while scan.outcome(found.size) is not none { found.push(found.size) }

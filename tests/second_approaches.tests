@@ -2,9 +2,10 @@
 
 import ../curve { Answer }
 import ../nurse { Reply, Settings, Verdict }
+import ../orders { Order }
 import ./helpers {
-  cliff, finished_curve, hasty, next_start, oscillate, saved, scan_of, settle, stall, status, tell,
-  waiting,
+  approach, cliff, finished_curve, hasty, jumps, next_start, oscillate, run, saved, scan_of, settle,
+  source, stall, status, tell, tight, waiting,
 }
 
 test "a smooth curve gets no second approach" {
@@ -113,4 +114,19 @@ test "a lower answer is still passed along after it has rescued a failed point" 
 
   expect scan.order()?.point == 0 and not scan.jumps_after(0)
   settle(edit scan, 0.0)
+}
+
+// Point 3 has a lower solution, which only point 4's answer leads to.
+fn lower_from_point_4(order: Order, _start: F64?) -> (F64, F64) {
+  if order.point == 3 and source(order) == 4 { return (-1.0, 0.0) }
+  ([3.0, 1.0, 0.0, 0.0, -2.0, -3.0, -4.0][order.point], 0.0)
+}
+
+test "a new answer can make a jump three points away, which is approached too" {
+  var scan = scan_of(7, tight)
+  _ = run(edit scan, lower_from_point_4, until: 8)
+  expect jumps(scan) == [2, 3]
+  expect run(edit scan, lower_from_point_4)
+    == [approach(2, 3), approach(3, 4, :accepted), approach(2, 3), approach(0, 1)]
+  expect jumps(scan) == [0] and scan.agreement_after(0) == :agreed
 }

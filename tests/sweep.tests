@@ -3,8 +3,8 @@
 import ../nurse { Scan, Settings }
 import ../orders { Order }
 import ./helpers {
-  Round, approach, easy, hasty, next_start, oscillate, pairs, points, run, saved, saved_energy,
-  scan_of, settle, stall, status, swept, tell, waiting,
+  Round, approach, easy, failed, hasty, jumps, next_start, oscillate, pairs, points, run, saved,
+  saved_energy, scan_of, settle, stall, status, swept, tell, tight, waiting,
 }
 
 // Returns the energy that's saved for each point.
@@ -127,6 +127,15 @@ test "a failed point is pending through the sweep, which can rescue it and then 
   expect pairs(scan) == [:agreed, :agreed]
 }
 
+test "one accepted point between two that fail gets no other round, and is in no pair" {
+  var scan = scan_of(3, Settings { ..tight, sweep_back: true })
+  rounds = run(edit scan, (order, _) => (if order.point == 1 { 0.0 } else { F64.nan() }, 0.0))
+  expect rounds.size == 21 and rounds.count(round => round.point == 1) == 1
+  expect rounds[5] == Round { point: 1, from: none, action: :begin, verdict: :accepted }
+  expect scan.outcome(each(0, 2)) == failed(:no_remedy_left, 10)
+  expect jumps(scan).is_empty() and pairs(scan).is_empty()
+}
+
 type Count = Int where 2 <= it <= 30
 type Crossing = Int where 0 <= it <= 28
 
@@ -157,7 +166,7 @@ test "a jump that's agreed may be one pair away from a wrong answer, which the s
   var before = scan_of(5)
   _ = run(edit before, hydrogen_chain)
   expect saved_energy(before, 1) == -4.138199
-  expect [0, 1, 2, 3].filter(point => before.jumps_after(point)) == [2]
+  expect jumps(before) == [2]
   expect before.agreement_after(2) == :agreed
 
   var after = scan_of(5, swept)

@@ -4,8 +4,8 @@
 import ../nurse { Outcome, Reason, Reply, Scan, Settings }
 import ../trend { Trend }
 import ./helpers {
-  Story, hasty, next_start, only_smaller_steps, refine, saved, scan_of, settle, stall, status, tell,
-  tight, usual,
+  Story, failed, hasty, next_start, only_smaller_steps, refine, saved, scan_of, settle, stall,
+  status, tell, tight, usual,
 }
 
 // Reports a level energy with each of these errors, and returns the last reply.
@@ -122,4 +122,12 @@ test "noise in the energy changes a slow point's trend, but not its orders or it
 test "a point whose energy really swings isn't too slow, and a larger budget doesn't help it" {
   expect slow_with_swing(0.001, each(tight, usual)).outcome
     == Outcome { status: :failed(:no_remedy_left), rounds: 40 }
+}
+
+test "rounding is no swing, however small the jump size is" {
+  (swing, trend, reason) =
+    each((1e-13, Trend.stalled, Reason.too_slow), (1e-12, Trend.oscillating, Reason.no_remedy_left))
+  result = slow_with_swing(swing, Settings { ..tight, jump_size: 1e-12 })
+  expect result.trends[each(8, 16, 24, 32, 40)] == trend
+  expect result.outcome == failed(reason, 40)
 }
