@@ -4,6 +4,7 @@
 import ./orders { Action, Order, Start, Step }
 
 pub type Budget = Int where it >= 0
+pub type WhichBudget = point_budget | scan_budget
 
 // A round that's wanted, and hasn't been granted yet.
 pub data Request { point: Size, action: Action, start: Start, step: Step }
@@ -18,8 +19,10 @@ pub data Account {
   rounds: Int,
   attempts: List<Attempt>,
   solutions: List<Solution> = [],
-  // One of its calculations may only have needed more rounds.
-  was_too_slow: Bool = false,
+  // The budget that last stopped one of its calculations while that was going well.
+  cut_off_by: WhichBudget? = none,
+  // One of its calculations was called stalled or oscillating while its error was still falling.
+  has_crept: Bool = false,
 }
 
 pub type Ledger {
@@ -105,6 +108,9 @@ pub fn Account.is_done_with(self, start: Start, step: Step) -> Bool {
   @has_tried(start, step) or @is_solved_from(start)
 }
 
+// One of the point's calculations may only have needed more rounds.
+pub fn Account.was_too_slow(self) -> Bool { @has_crept or @cut_off_by is not none }
+
 pub fn Ledger.new(point_count: Size, point_budget: Budget, scan_budget: Budget) -> Ledger {
   accounts = List.filled(point_count, Account { rounds: 0, attempts: [] })
   Ledger { point_budget, scan_budget, accounts }
@@ -169,10 +175,18 @@ pub fn Ledger.note_solved(edit self, point: Size, solution: Solution) {
   @accounts[point].solutions.push(solution)
 }
 
-pub fn Ledger.note_too_slow(edit self, point: Size) {
+// Notes that a budget has stopped the point's calculation. If both are spent, it's the scan's,
+// since that ends the scan and can't be raised any more.
+pub fn Ledger.note_cut_off(edit self, point: Size) {
   require point < @accounts.size
 
-  @accounts[point].was_too_slow = true
+  @accounts[point].cut_off_by = if @granted == @scan_budget { :scan_budget } else { :point_budget }
+}
+
+pub fn Ledger.note_creeping(edit self, point: Size) {
+  require point < @accounts.size
+
+  @accounts[point].has_crept = true
 }
 
 // Leaves no order waiting.

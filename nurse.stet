@@ -88,8 +88,6 @@ pub type Scan {
   first_reading: Reading? = none,
   phase: Phase = :filling,
   agenda: Agenda,
-  // The latest point that ran out of rounds while its calculation was going well.
-  cut_short: Size? = none,
   // What the caller gave to `Scan.new`, with the budgets that were last set.
   given: ProofOnly<Settings>,
   // Every round that has been reported.
@@ -97,18 +95,11 @@ pub type Scan {
 }
   claim @curve.answers.size == @ledger.accounts.size
   claim @tolerance.is_finite() and @tolerance > 0.0
-  claim if @cut_short is some(point) {
-    point < @ledger.accounts.size and @ledger.rounds_left(point) == 0
-  }
-  // If the scan has gone on, it was the point's own budget that ran out.
-  claim if @cut_short is some(point) and @ledger.current is not none {
-    @ledger.accounts.get(point)?.rounds == @ledger.point_budget
-  }
   // What the scan remembers of earlier rounds is what was reported.
   claim identical(@first_reading, logbook.first_since_load(@log))
   claim logbook.ends_with(@log, @watch.window)
   claim every point, account in @ledger.accounts {
-    account.was_too_slow == logbook.was_too_slow(@log, point, @given.patience, @given.jump_size)
+    account.was_too_slow() == logbook.was_too_slow(@log, point, @given.patience, @given.jump_size)
   }
   // **Real starts.** An order only names the answer that's now saved for another point, with
   // no accepted point in between.
@@ -329,7 +320,6 @@ export fn Scan.report(edit self, round: Int, energy: F64, error: F64) -> Reply f
   }
 
   @move_on(order.point)
-  if trend is :progressing | :settled { @cut_short = order.point }
   Reply { trend, verdict: if @curve.answers[order.point] is none { :gave_up } else { :no_better } }
 }
 
@@ -368,13 +358,8 @@ export fn Scan.set_budgets(edit self, point_budget: Int, scan_budget: Int) fails
   if @ledger.current is none { fail :scan_over }
   if point_budget < 0 or scan_budget < 0 { fail :negative }
 
-  frees_a_point =
-    @ledger.most_rounds == @ledger.point_budget and point_budget > @ledger.point_budget
   if not @ledger.set_budgets(point_budget, scan_budget) { fail :below_rounds_granted }
   @given = proof_only(Settings { ..@given, point_budget, scan_budget })
-
-  // No point is out of rounds any more.
-  if frees_a_point { @cut_short = none }
 }
 
 // Returns where a point stands, or none if there's no such point.
@@ -419,15 +404,22 @@ export fn Scan.outcome(self, point: Int) -> Outcome? {
   if @curve.answers[point] is some(answer) { return Outcome { status: :accepted(answer), rounds } }
   if @ledger.current is not none { return Outcome { status: :pending, rounds } }
 
-  reason: Reason = if rounds == @ledger.point_budget {
-    :point_budget_spent
-  } else if @cut_short != point and schedule.next_attempt(@curve, account, @phase, point) is none {
-    if account.was_too_slow { :too_slow } else { :no_remedy_left }
-  } else {
-    :scan_budget_spent
-  }
+  Outcome { status: :failed(@reason_for(point)), rounds }
+}
 
-  Outcome { status: :failed(reason), rounds }
+// Returns why a point has no answer, in a scan that's over.
+fn Scan.reason_for(self, point: Size) -> Reason {
+  require point < @ledger.accounts.size
+
+  account = @ledger.accounts[point]
+  if account.rounds == @ledger.point_budget { return :point_budget_spent }
+
+  is_unfinished = account.cut_off_by == :scan_budget
+    or schedule.next_attempt(@curve, account, @phase, point) is not none
+  if is_unfinished and @ledger.granted == @ledger.scan_budget { return :scan_budget_spent }
+
+  // If it was ever cut off, that was by a point budget which has since been raised.
+  if account.was_too_slow() { :too_slow } else { :no_remedy_left }
 }
 
 // Returns true if the accepted energies jump between this point and the next one that has an
@@ -486,11 +478,9 @@ fn Scan.judge(edit self, order: Order, reading: Reading, rounds_left: Int) -> Tr
 
   if order.action.loads_start() { @first_reading = reading }
 
-  // This outlasts `cut_short`, which a larger budget clears.
   wants_more = trend is :progressing or (trend is :settled and order.step is not :full)
-  if (wants_more and rounds_left == 0) or @watch.is_creeping(trend) {
-    @ledger.note_too_slow(order.point)
-  }
+  if wants_more and rounds_left == 0 { @ledger.note_cut_off(order.point) }
+  if @watch.is_creeping(trend) { @ledger.note_creeping(order.point) }
 
   @log = proof_only(@log + [Entry { order, reading, trend, rounds_left }])
   prove if trend is :oscillating {
