@@ -108,9 +108,6 @@ pub fn Account.is_done_with(self, start: Start, step: Step) -> Bool {
   @has_tried(start, step) or @is_solved_from(start)
 }
 
-// One of the point's calculations may only have needed more rounds.
-pub fn Account.was_too_slow(self) -> Bool { @has_crept or @cut_off_by is not none }
-
 pub fn Ledger.new(point_count: Size, point_budget: Budget, scan_budget: Budget) -> Ledger {
   accounts = List.filled(point_count, Account { rounds: 0, attempts: [] })
   Ledger { point_budget, scan_budget, accounts }

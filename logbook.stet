@@ -27,9 +27,18 @@ pub spec fn ends_worse_off(log: [Entry], jump_size: F64) -> Bool {
 
 // At some time, one of the point's calculations was too slow.
 pub spec fn was_too_slow(log: [Entry], point: Int, patience: Int, jump_size: F64) -> Bool {
+  was_cut_off(log, point) or has_crept(log, point, patience, jump_size)
+}
+
+pub spec fn was_cut_off(log: [Entry], point: Int) -> Bool {
   latest = log.last() else return false
-  (latest.order.point == point and (is_cut_off(latest) or ends_creeping(log, patience, jump_size)))
-    or was_too_slow(log[..log.size - 1], point, patience, jump_size)
+  (latest.order.point == point and is_cut_off(latest)) or was_cut_off(log[..log.size - 1], point)
+}
+
+pub spec fn has_crept(log: [Entry], point: Int, patience: Int, jump_size: F64) -> Bool {
+  latest = log.last() else return false
+  (latest.order.point == point and ends_creeping(log, patience, jump_size))
+    or has_crept(log[..log.size - 1], point, patience, jump_size)
 }
 
 // A budget stopped a calculation that was progressing, or had settled with its check still to come.

@@ -8,6 +8,7 @@ must terminate
 import ./agenda { Agenda }
 import ./agreement { Agreement, keeps_lowest, still_keeps_lowest }
 import ./curve { Answer, Curve, Side, are_in_order, find_misplaced }
+import ./judge
 import ./jump
 import ./ledger { Ledger, Solution }
 import ./logbook { Entry }
@@ -99,7 +100,10 @@ pub type Scan {
   claim identical(@first_reading, logbook.first_since_load(@log))
   claim logbook.ends_with(@log, @watch.window)
   claim every point, account in @ledger.accounts {
-    account.was_too_slow() == logbook.was_too_slow(@log, point, @given.patience, @given.jump_size)
+    (account.cut_off_by is not none) == logbook.was_cut_off(@log, point)
+  }
+  claim every point, account in @ledger.accounts {
+    account.has_crept == logbook.has_crept(@log, point, @given.patience, @given.jump_size)
   }
   // **Real starts.** An order only names the answer that's now saved for another point, with
   // no accepted point in between.
@@ -300,7 +304,7 @@ export fn Scan.report(edit self, round: Int, energy: F64, error: F64) -> Reply f
 
   rounds_left = @ledger.rounds_left(order.point)
   reading = Reading { energy, error }
-  trend = @judge(order, reading, rounds_left)
+  trend = @record(order, reading, rounds_left)
 
   if trend is :settled and order.step is :full {
     is_kept = @offer(order, Answer { energy, error, round })
@@ -419,7 +423,7 @@ fn Scan.reason_for(self, point: Size) -> Reason {
   if is_unfinished and @ledger.granted == @ledger.scan_budget { return :scan_budget_spent }
 
   // If it was ever cut off, that was by a point budget which has since been raised.
-  if account.was_too_slow() { :too_slow } else { :no_remedy_left }
+  if account.has_crept or account.cut_off_by is not none { :too_slow } else { :no_remedy_left }
 }
 
 // Returns true if the accepted energies jump between this point and the next one that has an
@@ -456,32 +460,25 @@ export fn Scan.rounds_granted(self) -> Int {
   @ledger.granted
 }
 
-// Returns the trend of a round, and remembers what later orders and the point's outcome depend on.
-fn Scan.judge(edit self, order: Order, reading: Reading, rounds_left: Int) -> Trend {
+// Has a round judged, and remembers what later orders and the point's outcome depend on. Returns
+// its trend.
+fn Scan.record(edit self, order: Order, reading: Reading, rounds_left: Int) -> Trend {
   require order.point < @ledger.accounts.size
 
   claim identical(@log, old @log + [Entry { order, reading, trend: result, rounds_left }])
   claim (result is :broken) == not (reading.energy.is_finite() and reading.error.is_finite())
   claim if result is :settled { reading.error <= @tolerance }
   claim if result is not :broken and reading.error <= @tolerance {
-    if rounds_left == 1 or reading.error <= remedy.target_error(order.step, @tolerance) {
+    if rounds_left == 1 or reading.error <= judge.target_error(order.step, @tolerance) {
       result is :settled
     }
   }
 
-  goal = remedy.next_goal(order.step, reading.error, @tolerance, rounds_left)
-  var trend = @watch.observe(reading, goal)
-
-  // An aided calculation that can't reach its stricter target may still pass without the aid.
-  is_stuck = trend is :oscillating | :stalled or (trend is :progressing and rounds_left == 1)
-  if is_stuck and reading.error <= @tolerance { trend = :settled }
+  trend = judge.trend_of(edit @watch, reading, order.step, @tolerance, rounds_left)
 
   if order.action.loads_start() { @first_reading = reading }
-
-  wants_more = trend is :progressing or (trend is :settled and order.step is not :full)
-  if wants_more and rounds_left == 0 { @ledger.note_cut_off(order.point) }
+  if judge.is_cut_off(trend, order.step, rounds_left) { @ledger.note_cut_off(order.point) }
   if @watch.is_creeping(trend) { @ledger.note_creeping(order.point) }
-
   @log = proof_only(@log + [Entry { order, reading, trend, rounds_left }])
   prove if trend is :oscillating {
     identical(@watch.window, logbook.last_readings(@log, @given.patience))

@@ -4,27 +4,7 @@ import ./curve { Curve }
 import ./ledger { Account, Request }
 import ./orders { Order, Start, Step }
 import ./schedule { Phase }
-import ./trend { Goal, Trend }
-
-// Returns the error to reach with this step before the aid is switched off. If steps of fraction f
-// converge, one full step can still multiply the error by up to 2 / f. So they aim that much below
-// the tolerance, with as much again to spare.
-pub fn target_error(step: Step, tolerance: F64) -> F64 {
-  // An aid never loosens the tolerance.
-  claim if tolerance > 0.0 { result <= tolerance }
-
-  if step is :full { tolerance } else { tolerance * step.fraction() / 4.0 }
-}
-
-// Returns what a calculation with this error has to do next. An aided one only has to reach the
-// tolerance with a round left for the check, so its stricter target doesn't count until then.
-pub fn next_goal(step: Step, error: F64, tolerance: F64, rounds_left: Int) -> Goal {
-  if step is not :full and error > tolerance and rounds_left > 0 {
-    Goal { error: tolerance, rounds_left: rounds_left - 1 }
-  } else {
-    Goal { error: target_error(step, tolerance), rounds_left }
-  }
-}
+import ./trend { Trend }
 
 // Returns the point's next round, or none if nothing is left to try. `is_worse_off` compares the
 // last round with the first one since its start was loaded.

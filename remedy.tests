@@ -41,7 +41,3 @@ test "being worse off loads the start again, and changes neither the start nor t
   expect after(:stalled, [:full, :half], has_right: true, is_worse_off: true)
     == (:restart, left, :quarter)
 }
-
-test "a step of fraction f aims for f/4 of the tolerance, and a full one for all of it" {
-  expect Step.all.map(step => target_error(step, 64.0)) == [64.0, 8.0, 4.0, 2.0, 1.0]
-}
