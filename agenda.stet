@@ -130,7 +130,7 @@ pub fn Agenda.find_work(
     account = ledger.accounts[point]
     if schedule.work_at(curve, account, phase, point) is some(request) {
       if account.rounds < ledger.point_budget { return request }
-      @set_aside.add_range(point, point + 1)
+      @set_aside.add(point)
     }
 
     @due.remove(point)

@@ -70,7 +70,7 @@ pub fn Curve.offer(edit self, point: Size, answer: Answer, from: Side? = none) -
     and @was_lowered_from(source, side)
   if @answers[point] is not none or is_passed_on { @lowered_from[point] = from }
   @answers[point] = answer
-  @accepted.add_range(point, point + 1)
+  @accepted.add(point)
   true
 }
 
@@ -123,6 +123,8 @@ pub fn Curve.was_lowered_from(self, point: Size, side: Side) -> Bool {
 // The part of the curve from a point with an answer to its neighbor, which is at `end`.
 data Segment { end: Size, middle: F64, run: F64, rise: F64, slope: F64 }
 
+// `jumps_after` needs several of these for each pair. Without `inline`, an easy scan takes about a
+// fifth longer.
 inline fn Curve.segment(self, point: Size, side: Side) -> Segment? {
   require point < @answers.size
 

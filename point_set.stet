@@ -14,6 +14,15 @@ pub fn PointSet.has(self, point: Int) -> Bool {
 
 pub spec fn PointSet.size(self) -> Int { @marks.count(mark => mark == present) }
 
+pub fn PointSet.add(edit self, member: Size) {
+  require member < Size.max_items()
+
+  claim every point: Int { @has(point) == ((old self).has(point) or point == member) }
+
+  @marks.grow_to(member + 1, absent)
+  @marks[member] = present
+}
+
 // Adds the points from `from` up to but not including `to`.
 pub fn PointSet.add_range(edit self, from: Size, to: Size) {
   require from <= to <= Size.max_items()
@@ -30,6 +39,9 @@ pub fn PointSet.remove(edit self, member: Size) {
 
   if member >= @marks.size { return }
   @marks[member] = absent
+
+  // The sweep keeps taking the last member, and so does `take_all`. If the list didn't end there,
+  // each search would pass over all that had been removed, and the time would grow with the square.
   if member == @marks.size - 1 {
     @marks.truncate(if @last_below(member) is some(last) { last + 1 } else { 0 })
   }
@@ -47,7 +59,7 @@ pub fn PointSet.take_all(edit self, edit other: PointSet) {
       (@has(point) or other.has(point)) == ((old self).has(point) or (old other).has(point))
     }
 
-    @add_range(member, member + 1)
+    @add(member)
     other.remove(member)
   }
 }

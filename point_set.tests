@@ -17,7 +17,7 @@ test "a set agrees with a plain list of its points" (changes: List<Change>) {
       :take_from_another(a, b) => {
         var other = PointSet.new()
         for point in [a, b] {
-          other.add_range(point, point + 1)
+          other.add(point)
           members.push(point)
         }
 
