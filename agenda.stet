@@ -15,7 +15,8 @@ pub type Agenda {
   pub readonly point_count: Size,
   // The points that may have work. One is crossed off when a search finds that it has none.
   pub readonly due: PointSet,
-  // No point from here on has been crossed off.
+  // No point from here on has been crossed off, so `note_answer` needn't put those back. While the
+  // curve is being filled in, it would otherwise mark the whole rest of the chain for each answer.
   untouched_from: Size = 0,
   // The points that were crossed off only because they had spent a budget of `set_aside_at`.
   set_aside: PointSet = PointSet.new(),
@@ -68,6 +69,8 @@ pub fn Agenda.note_answer(edit self, curve: Curve, point: Size) {
   if from < to { @due.add_range(from, to) }
 }
 
+// `other` lies beyond the third accepted point on one side of `point`, so a new answer at `point`
+// can't give it work. `far_needs_no_more` proves that.
 spec fn is_far(curve: Curve, point: Size, other: Int) -> Bool {
   point < curve.answers.size
     and ((third_neighbor(curve, point, :left) is some(edge) and other < edge)
@@ -108,22 +111,33 @@ pub fn Agenda.find_work(
   }
 
   claim every point in 0..@point_count {
-    (result is some(request) and not comes_before(point, request.point, phase, max(near - 1, 0)))
+    (result is some(request) and not comes_before(point, request.point, phase, near))
       or schedule.is_finished(curve, ledger, phase, point)
   }
 
   if ledger.granted == ledger.scan_budget { return none }
-  if ledger.point_budget != @set_aside_at {
-    @due.take_all(edit @set_aside)
-    @set_aside_at = ledger.point_budget
-  }
+  @take_back_set_aside(ledger.point_budget)
+  @search(curve, ledger, phase, near)
+}
+
+// Makes the points that were set aside due again, if the budget that they had spent has changed.
+// This waits for a search, so a raise that's taken back before the next one costs nothing.
+fn Agenda.take_back_set_aside(edit self, point_budget: Int) {
+  if point_budget == @set_aside_at { return }
+  @due.take_all(edit @set_aside)
+  @set_aside_at = point_budget
+}
+
+// Goes through the due points, and crosses each off until one has both work and rounds for it.
+fn Agenda.search(edit self, curve: Curve, ledger: Ledger, phase: Phase, near: Size) -> Request? {
+  proved require @covers(curve, ledger.accounts, phase) and @set_aside_at == ledger.point_budget
 
   var from = max(near - 1, 0)
   loop {
     decreases @due.size()
     invariant @covers(curve, ledger.accounts, phase) and @set_aside_at == ledger.point_budget
     invariant phase is :sweeping or every other in 0..@point_count {
-      if comes_before(other, from, phase, max(near - 1, 0)) { not @due.has(other) }
+      if comes_before(other, from, phase, near) { not @due.has(other) }
     }
 
     point = try @next_due(phase, from)
@@ -139,8 +153,11 @@ pub fn Agenda.find_work(
   }
 }
 
-spec fn comes_before(point: Int, other: Int, phase: Phase, first: Int) -> Bool {
+// A search of every point would reach `point` before `other`. The sweep's goes down the chain. Any
+// other goes up from the point before `near`, and then from point 0 through those that it skipped.
+spec fn comes_before(point: Int, other: Int, phase: Phase, near: Size) -> Bool {
   if phase is :sweeping { return point > other }
+  first = near - 1
   if (point < first) == (other < first) { point < other } else { other < first }
 }
 
