@@ -2,6 +2,7 @@
 // other.
 
 import ./curve { Curve }
+import ./jump { noise_margin }
 import ./ledger { Account, Solution }
 import ./orders { SavedAnswer, Start }
 
@@ -14,7 +15,7 @@ pub type Agreement =
   | agreed         // Each has such a round, within 1% of the jump size.
   | two_solutions  // Such a round was higher by over 1% of the jump size.
 
-// What NOTES.md says of two neighbors. It mustn't call the code below, or one slip would change
+// What README.md says of two neighbors. It mustn't call the code below, or one slip would change
 // both.
 pub spec fn between(curve: Curve, accounts: [Account], point: Size, next: Size) -> Agreement {
   if has_risen(curve, accounts, point, next) or has_risen(curve, accounts, next, point) {
@@ -33,8 +34,8 @@ spec fn has_returned(curve: Curve, accounts: [Account], point: Size, source: Siz
     and curve.answers[point] is some(kept)
     and any solution in accounts[point].solutions {
       is_answer_of(solution.start, curve, source)
-        and solution.energy - kept.energy <= curve.jump_size / 100.0
-        and kept.energy - solution.energy <= curve.jump_size / 100.0
+        and solution.energy - kept.energy <= noise_margin(curve.jump_size)
+        and kept.energy - solution.energy <= noise_margin(curve.jump_size)
     }
 }
 
@@ -44,7 +45,7 @@ spec fn has_risen(curve: Curve, accounts: [Account], point: Size, source: Size) 
     and curve.answers[point] is some(kept)
     and any solution in accounts[point].solutions {
       is_answer_of(solution.start, curve, source)
-        and solution.energy - kept.energy > curve.jump_size / 100.0
+        and solution.energy - kept.energy > noise_margin(curve.jump_size)
     }
 }
 
@@ -61,7 +62,7 @@ pub spec fn keeps_lowest(curve: Curve, accounts: [Account]) -> Bool {
   accounts.size == curve.answers.size and every point, account in accounts {
     every solution in account.solutions {
       curve.answers[point] is some(kept)
-        and is_not_below(solution.energy, kept.energy, curve.jump_size / 100.0)
+        and is_not_below(solution.energy, kept.energy, noise_margin(curve.jump_size))
     }
   }
 }

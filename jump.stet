@@ -5,6 +5,10 @@ import ./curve { Curve }
 
 part proofs/jump
 
+// The largest difference in energy that's put down to noise, which is 1% of the jump size. The code
+// has its own `Curve.margin`, which the claims check against this.
+pub spec fn noise_margin(jump_size: F64) -> F64 { jump_size / 100.0 }
+
 // The curve jumps between this point and the next one that has an answer.
 pub spec fn follows(curve: Curve, point: Int) -> Bool {
   opaque

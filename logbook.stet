@@ -1,5 +1,6 @@
 // Looks back over the rounds that have been reported. It's only for claims, and is never built.
 
+import ./jump { noise_margin }
 import ./orders { Order }
 import ./trend { Reading, Trend }
 
@@ -22,7 +23,7 @@ pub spec fn ends_worse_off(log: [Entry], jump_size: F64) -> Bool {
   log.last() is some(latest)
     and first_since_load(log) is some(first)
     and latest.reading.error > first.error
-    and latest.reading.energy - first.energy > jump_size / 100.0
+    and latest.reading.energy - first.energy > noise_margin(jump_size)
 }
 
 // At some time, one of the point's calculations was too slow.
@@ -53,7 +54,7 @@ pub spec fn ends_creeping(log: [Entry], patience: Int, jump_size: F64) -> Bool {
   latest = log.last() else return false
   ends_falling(log, patience) and match latest.trend {
     :stalled => true
-    :oscillating => not swings(last_readings(log, patience), jump_size / 100.0)
+    :oscillating => not swings(last_readings(log, patience), noise_margin(jump_size))
     else => false
   }
 }

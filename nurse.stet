@@ -9,7 +9,7 @@ import ./agenda { Agenda }
 import ./agreement { Agreement, keeps_lowest, still_keeps_lowest }
 import ./curve { Answer, Curve, Side, are_in_order, find_misplaced }
 import ./judge
-import ./jump
+import ./jump { noise_margin }
 import ./ledger { Ledger, Solution }
 import ./logbook { Entry }
 import ./orders { Order, Step }
@@ -132,7 +132,7 @@ pub type Scan {
     and @ledger.scan_budget == @given.scan_budget
     and identical(@curve.jump_size, @given.jump_size)
     and @watch.patience == @given.patience
-    and identical(@watch.margin, @given.jump_size / 100.0)
+    and identical(@watch.margin, noise_margin(@given.jump_size))
     and @sweep_back == @given.sweep_back
 
 // Begins a scan with one point for each position, such as a bond's length or an angle.
@@ -247,7 +247,7 @@ export fn Scan.report(edit self, round: Int, energy: F64, error: F64) -> Reply f
 
   // A round that passes replaces an answer exactly when it's lower by over 1% of the jump size.
   claim if succeeds and passes and last is some(order) and answers[order.point] is some(earlier) {
-    (result.verdict is :accepted) == (earlier.energy - energy > @curve.jump_size / 100.0)
+    (result.verdict is :accepted) == (earlier.energy - energy > noise_margin(@curve.jump_size))
   }
 
   // The other verdicts mean what they say, too.
@@ -493,7 +493,7 @@ fn Scan.offer(edit self, order: Order, answer: Answer) -> Bool {
   proved require @ledger.current == order and answer.energy.is_finite()
 
   spec answers = old @curve.answers
-  spec margin = (old @curve).jump_size / 100.0
+  spec margin = noise_margin((old @curve).jump_size)
   claim result
     == if answers[order.point] is some(kept) { kept.energy - answer.energy > margin } else { true }
   claim if result and answers[order.point] is some(kept) { answer.energy < kept.energy }

@@ -24,7 +24,7 @@ pub proof fn still_keeps_lowest(
   }
 
   require curve.answers[point] is some(now)
-    and is_not_below(found.energy, now.energy, curve.jump_size / 100.0)
+    and is_not_below(found.energy, now.energy, noise_margin(curve.jump_size))
   require if before.answers[point] is some(earlier) and curve.answers[point] is some(now) {
     now.energy <= earlier.energy
   }
@@ -33,9 +33,9 @@ pub proof fn still_keeps_lowest(
 
   if before.answers[point] is some(earlier) and curve.answers[point] is some(now) {
     prove every solution in accounts[point].solutions {
-      is_not_below(solution.energy, now.energy, curve.jump_size / 100.0)
+      is_not_below(solution.energy, now.energy, noise_margin(curve.jump_size))
     } by {
-      lower_is_nearer(solution.energy, earlier.energy, now.energy, curve.jump_size / 100.0)
+      lower_is_nearer(solution.energy, earlier.energy, now.energy, noise_margin(curve.jump_size))
     }
   }
 }
