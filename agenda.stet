@@ -47,7 +47,7 @@ pub spec fn Agenda.covers(self, curve: Curve, accounts: [Account], phase: Phase)
     and every point, account in accounts {
       @due.has(point)
         or (@set_aside.has(point) and account.rounds == @set_aside_at)
-        or schedule.needs_nothing(curve, account, phase, point)
+        or schedule.has_no_work(curve, account, phase, point)
     }
 }
 
@@ -112,7 +112,7 @@ pub fn Agenda.find_work(
 
   claim every point in 0..@point_count {
     (result is some(request) and not comes_before(point, request.point, phase, near))
-      or schedule.is_finished(curve, ledger, phase, point)
+      or schedule.lacks_work_or_rounds(curve, ledger, phase, point)
   }
 
   if ledger.granted == ledger.scan_budget { return none }

@@ -114,7 +114,7 @@ pub type Scan {
     last_phase: Phase = if @given.sweep_back { :sweeping } else { :reviewing }
     @ledger.granted == @ledger.scan_budget or every point, account in @ledger.accounts {
       account.rounds == @ledger.point_budget
-        or schedule.has_had_everything(@curve, account, last_phase, point)
+        or schedule.has_had_every_attempt(@curve, account, last_phase, point)
     }
   }
   // The sweep only runs if it was asked for.
@@ -265,7 +265,7 @@ export fn Scan.report(edit self, round: Int, energy: F64, error: F64) -> Reply f
       and @phase is :sweeping
       and @order() is some(next) {
     every point in next.point + 1..@ledger.accounts.size {
-      schedule.is_finished(@curve, @ledger, :sweeping, point)
+      schedule.lacks_work_or_rounds(@curve, @ledger, :sweeping, point)
     }
   }
 
@@ -392,7 +392,7 @@ export fn Scan.outcome(self, point: Int) -> Outcome? {
         :point_budget_spent => outcome.rounds == @given.point_budget
         :scan_budget_spent => @ledger.history.size == @given.scan_budget
         :no_remedy_left | :too_slow =>
-          schedule.has_had_everything(@curve, @ledger.accounts[point], @phase, point)
+          schedule.has_had_every_attempt(@curve, @ledger.accounts[point], @phase, point)
       }
     }
   }
@@ -539,7 +539,7 @@ fn Scan.move_on(edit self, from: Size) {
   claim if @order() is some(next) { next.action.loads_start() }
   claim if @phase is :sweeping and @order() is some(next) {
     every point in next.point + 1..@ledger.accounts.size {
-      schedule.is_finished(@curve, @ledger, :sweeping, point)
+      schedule.lacks_work_or_rounds(@curve, @ledger, :sweeping, point)
     }
   }
 
@@ -555,7 +555,7 @@ fn Scan.move_on(edit self, from: Size) {
   // It's quicker to prove this before the round is granted.
   prove if @phase is :sweeping and work is some(request) {
     every point in request.point + 1..@ledger.accounts.size {
-      schedule.is_finished(@curve, @ledger, :sweeping, point)
+      schedule.lacks_work_or_rounds(@curve, @ledger, :sweeping, point)
     }
   }
 

@@ -74,7 +74,13 @@ spec fn has_had(account: Account, start: Start, step: Step) -> Bool {
     or any attempt in account.attempts { attempt.start == start and attempt.step == step }
 }
 
-pub spec fn has_had_everything(curve: Curve, account: Account, phase: Phase, point: Size) -> Bool {
+// The point has had every step size from every start that it's owed, so `next_attempt` finds none.
+pub spec fn has_had_every_attempt(
+  curve: Curve,
+  account: Account,
+  phase: Phase,
+  point: Size,
+) -> Bool {
   opaque
   every step: Step { has_had_every_start(curve, account, phase, point, step) }
 }
@@ -86,7 +92,7 @@ pub fn next_attempt(curve: Curve, account: Account, phase: Phase, point: Size) -
   claim if result is some(attempt) { is_real(attempt.start, curve, point) }
   claim if result is some(attempt) { not account.has_tried(attempt.start, attempt.step) }
   claim if result is some(attempt) { account.has_tried_larger(attempt.start, attempt.step) }
-  claim (result is none) == has_had_everything(curve, account, phase, point)
+  claim (result is none) == has_had_every_attempt(curve, account, phase, point)
 
   for step in Step.all {
     if next_start(curve, account, phase, point, step) is some(start) {
@@ -147,22 +153,23 @@ fn start_from(curve: Curve, phase: Phase, point: Size, side: Side) -> Start? {
   :neighbor(SavedAnswer { point: neighbor, round: (try curve.answers[neighbor]).round })
 }
 
-// The point has nothing left to try in this phase.
-pub spec fn needs_nothing(curve: Curve, account: Account, phase: Phase, point: Size) -> Bool {
+// The point has had every attempt, or has an answer and must wait for the review. Either way,
+// `work_at` finds nothing in this phase.
+pub spec fn has_no_work(curve: Curve, account: Account, phase: Phase, point: Size) -> Bool {
   (phase is :filling and curve.answers[point] is not none)
-    or has_had_everything(curve, account, phase, point)
+    or has_had_every_attempt(curve, account, phase, point)
 }
 
-// It has nothing left to try, or no rounds for it.
-pub spec fn is_finished(curve: Curve, ledger: Ledger, phase: Phase, point: Size) -> Bool {
-  ledger.rounds_left(point) <= 0 or needs_nothing(curve, ledger.accounts[point], phase, point)
+// The point has no work, or the budgets allow it no round, so a search passes over it.
+pub spec fn lacks_work_or_rounds(curve: Curve, ledger: Ledger, phase: Phase, point: Size) -> Bool {
+  ledger.rounds_left(point) <= 0 or has_no_work(curve, ledger.accounts[point], phase, point)
 }
 
 // Returns the first round of the point's next attempt, whether or not it has rounds left.
 pub fn work_at(curve: Curve, account: Account, phase: Phase, point: Size) -> Request? {
   require point < curve.answers.size
 
-  claim (result is none) == needs_nothing(curve, account, phase, point)
+  claim (result is none) == has_no_work(curve, account, phase, point)
   claim if result is some(request) {
     request.point == point
       and request.action.loads_start()

@@ -13,8 +13,8 @@ pub proof fn far_needs_no_more(
   require curve.differs_only_at(before, point), accounts.size == curve.answers.size
 
   claim every other, account in accounts {
-    if is_far(curve, point, other) and schedule.needs_nothing(before, account, phase, other) {
-      schedule.needs_nothing(curve, account, phase, other)
+    if is_far(curve, point, other) and schedule.has_no_work(before, account, phase, other) {
+      schedule.has_no_work(curve, account, phase, other)
     }
   } by {
     one_needs_no_more(before, curve, account, phase, point, other)
@@ -30,9 +30,9 @@ proof fn one_needs_no_more(
   other: Size,
 ) {
   require curve.differs_only_at(before, point), other < curve.answers.size
-  require is_far(curve, point, other), schedule.needs_nothing(before, account, phase, other)
+  require is_far(curve, point, other), schedule.has_no_work(before, account, phase, other)
 
-  claim schedule.needs_nothing(curve, account, phase, other)
+  claim schedule.has_no_work(curve, account, phase, other)
 
   side: Side = if other < point { :left } else { :right }
   if curve.neighbor(point, side) is some(first)
