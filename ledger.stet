@@ -1,5 +1,6 @@
-// Grants the rounds. Every order comes from here, so the budgets and the rule against repeating a
-// remedy hold whatever the rest of the library decides.
+// Grants the rounds, and keeps an account for each point: its rounds and remedies, the starts that
+// it has converged from, and whether it was too slow. Every order comes from here, so the budgets
+// and the rule against repeating a remedy hold whatever the rest of the library decides.
 
 import ./orders { Action, Order, Start, Step }
 
@@ -14,7 +15,7 @@ pub data Attempt { start: Start, step: Step }
 // A start that led to an answer, kept or not, and that answer's energy.
 pub data Solution { start: Start, energy: F64 }
 
-// What a point has had.
+// What a point has had, and what came of it.
 pub data Account {
   rounds: Int,
   attempts: List<Attempt>,

@@ -63,8 +63,9 @@ pub spec fn last_readings(log: [Entry], count: Int) -> [Reading] {
   log[max(log.size - max(count, 0), 0)..].map(entry => entry.reading)
 }
 
-// This shares the code that counts the turns, so that's only tested. No real list is too long for
-// it.
+// The energy turns at least twice in these readings, by more than the margin. This shares the code
+// that counts the turns, so that's only tested. That code needs the limit on the size, which every
+// real list meets.
 spec fn swings(readings: [Reading], margin: F64) -> Bool {
   readings.size <= Size.max_items() and trend.swings_clearly(readings, margin)
 }

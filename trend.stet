@@ -3,8 +3,9 @@
 // What one round of refinement came to.
 pub data Reading { energy: F64, error: F64 }
 
-// Either sign alone can be harmless: the error grows on the way down to a better solution, and the
-// energy may rise on the way to the nearest one.
+// Returns true if this reading has a larger error than the other, and an energy that's higher by
+// more than the margin. Either sign alone can be harmless: the error grows on the way down to a
+// better solution, and the energy may rise on the way to the nearest one.
 pub fn Reading.is_worse_than(self, other: Reading, margin: F64) -> Bool {
   @error > other.error and @energy - other.energy > margin
 }

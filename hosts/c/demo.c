@@ -9,17 +9,15 @@
 enum { POINTS = 31 };
 
 static void print_remedy(nurse_Order order, nurse_Trend last_trend) {
-  static const char *const trends[] = {
-      [nurse_Trend_settled] = "settled", [nurse_Trend_progressing] = "out of rounds",
-      [nurse_Trend_oscillating] = "oscillating", [nurse_Trend_stalled] = "stalled",
-      [nurse_Trend_broken] = "broken"};
   if (order.action == nurse_Action_begin || order.action == nurse_Action_carry_on) return;
 
   printf("round %4" PRId64 ", point %2" PRId64 ": ", order.round, order.point);
   if (order.action == nurse_Action_aids_off) {
     puts("checking with a full step");
   } else if (order.action == nurse_Action_smaller_steps) {
-    printf("%s, so taking steps of %g\n", trends[last_trend], nurse_Step_fraction(order.step));
+    // No other trend is followed by smaller steps.
+    const char *trouble = last_trend == nurse_Trend_oscillating ? "oscillating" : "stalled";
+    printf("%s, so taking steps of %g\n", trouble, nurse_Step_fraction(order.step));
   } else {
     printf("%s from ", order.action == nurse_Action_restart ? "restarting" : "second approach");
     if (order.start.kind == nurse_Start_fresh_guess) printf("a fresh guess");
