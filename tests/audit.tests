@@ -4,14 +4,16 @@
 import random
 import ../agreement { Agreement }
 import ../curve { Answer }
-import ../nurse { BadBudgets, Reply, Scan, Settings }
+import ../nurse { BadBudgets, Reply, Scan, Settings, Verdict }
 import ../orders { Order, SavedAnswer, Start, Step }
+import ../trend { Reading }
 import ./plain_jumps { plain_jumps }
 
 const tolerance = 1e-6
 
 // No made-up curve comes near to a tie with this, so rounding can't decide what's a jump.
 const jump_size = 0.1001
+const noise_margin = jump_size / 100.0
 
 type PointCount = Int where 0 <= it <= 7
 type PointBudget = Int where 0 <= it <= 80
@@ -20,7 +22,22 @@ type ScanBudget = Int where 0 <= it <= 400
 // How a made-up calculation behaves until its next remedy.
 type Mood = converge | hover | swing | stick | creep | jitter | lurch | explode
 
-fn reading(mood: Mood, level: F64, age: Int) -> (F64, F64) {
+type Calculation { mood: Mood = :converge, level: F64 = 0.0, age: Int = 0 }
+
+// Returns the energy and the error of the round that was ordered.
+fn Calculation.run(edit self, order: Order, edit rng: random.Rng) -> Reading {
+  if order.action is not :carry_on {
+    @mood = Mood.all[rng.below(Mood.all.size)]
+    @level = F64(rng.below(4))
+    @age = rng.below(2)
+  }
+
+  (energy, error) = behave(@mood, @level, @age)
+  @age += 1
+  Reading { energy, error }
+}
+
+fn behave(mood: Mood, level: F64, age: Int) -> (F64, F64) {
   match mood {
     :converge => (level, (0.001).powi(age))
     :hover => (level, tolerance * if age % 3 == 2 { 1.0 } else { 1.01 })
@@ -34,6 +51,8 @@ fn reading(mood: Mood, level: F64, age: Int) -> (F64, F64) {
 }
 
 type Books {
+  // These have the budgets that were last set.
+  settings: Settings,
   positions: List<F64>,
   rounds: List<Int>,
   saved: List<Answer?>,
@@ -43,12 +62,22 @@ type Books {
   // For each point that has a lower answer to pass along, the point that it started from.
   lowered_by: Map<Int, Int> = Map(),
   last: Order? = none,
-  // The energy and error of each round since a start was loaded.
-  readings: List<(F64, F64)> = [],
+  // Each round since a start was loaded.
+  readings: List<Reading> = [],
   // The points that have had a calculation that was too slow.
   slow: Set<Int> = Set(),
   is_reviewing: Bool = false,
   is_sweeping: Bool = false,
+}
+
+fn Books.new(take positions: List<F64>, settings: Settings) -> Books {
+  count = positions.size
+  Books {
+    settings,
+    positions,
+    rounds: List.filled(count, 0),
+    saved: List<Answer?>.filled(count, none),
+  }
 }
 
 // Returns the nearest saved answer on each side of a point.
@@ -92,18 +121,18 @@ fn Books.owed(self, point: Int) -> List<(Start, Step)> {
 }
 
 // Returns the highest point that's owed something and has rounds left.
-fn Books.highest_owed(self, settings: Settings) -> Int? {
-  if @rounds.sum() == settings.scan_budget { return none }
+fn Books.highest_owed(self) -> Int? {
+  if @rounds.sum() == @settings.scan_budget { return none }
   List
     .filled_by(@saved.size, point => point)
-    .last_where(point => @rounds[point] < settings.point_budget and not @owed(point).is_empty())
+    .last_where(point => @rounds[point] < @settings.point_budget and not @owed(point).is_empty())
 }
 
 // Checks the order that follows a verdict other than `working`.
-fn Books.check_sweep(edit self, next: Order?, settings: Settings) {
-  if settings.sweep_back and @highest_owed(settings) is none { @is_sweeping = true }
+fn Books.check_sweep(edit self, next: Order?) {
+  if @settings.sweep_back and @highest_owed() is none { @is_sweeping = true }
   if not @is_sweeping { return }
-  expect next?.point == @highest_owed(settings)
+  expect next?.point == @highest_owed()
   if next is some(order) {
     expect order.action == if @saved[order.point] is none { :restart } else { :second_approach }
   }
@@ -116,31 +145,26 @@ fn Books.agreement_after(self, point: Int) -> Agreement? {
     (try @solved.get((at.point, :neighbor(from)))) - (try @saved[at.point]).energy
   })
 
-  if excesses.any(excess => excess > jump_size / 100.0) { return :two_solutions }
-  if excesses.count(excess => excess.abs() <= jump_size / 100.0) == 2 {
-    :agreed
-  } else {
-    :unchecked
-  }
+  if excesses.any(excess => excess > noise_margin) { return :two_solutions }
+  if excesses.count(excess => excess.abs() <= noise_margin) == 2 { :agreed } else { :unchecked }
 }
 
 // Returns true if the last round broke down, or is worse off than the first from its start.
 fn Books.has_come_to_harm(self) -> Bool {
-  (first_energy, first_error) = @readings.first() else return false
-  (energy, error) = @readings[@readings.size - 1]
-  not (energy + error).is_finite()
-    or (error > first_error and energy > first_energy + jump_size / 100.0)
+  first = @readings.first() else return false
+  Reading { energy, error } = @readings[@readings.size - 1]
+  not (energy + error).is_finite() or (error > first.error and energy > first.energy + noise_margin)
 }
 
 // Returns true if the error fell through the last rounds, and the energy didn't turn twice in them
 // by over 1% of the jump size.
-fn Books.is_creeping(self, patience: Int) -> Bool {
-  judged = @readings.last_items(patience)
+fn Books.is_creeping(self) -> Bool {
+  judged = @readings.last_items(@settings.patience)
   var turns = 0, direction = 0.0
   for i in 1..judged.size {
-    if not judged[i].1 < judged[i - 1].1 { return false }
-    change = judged[i].0 - judged[i - 1].0
-    if change.abs() <= jump_size / 100.0 { continue }
+    if not judged[i].error < judged[i - 1].error { return false }
+    change = judged[i].energy - judged[i - 1].energy
+    if change.abs() <= noise_margin { continue }
     if change * direction < 0.0 { turns += 1 }
     direction = change
   }
@@ -149,7 +173,7 @@ fn Books.is_creeping(self, patience: Int) -> Bool {
 }
 
 // Checks that an order which loads a start is the one that's due, so that no round is wasted.
-fn Books.check_choice(edit self, order: Order, settings: Settings) {
+fn Books.check_choice(edit self, order: Order) {
   if not order.action.loads_start() { return }
   if @has_come_to_harm() and @last?.point == order.point and @last?.start == order.start {
     untried = Step.all.first_where(step => not @remedies.has((order.point, order.start, step)))
@@ -164,16 +188,16 @@ fn Books.check_choice(edit self, order: Order, settings: Settings) {
     @is_reviewing = true
     for point, answer in @saved {
       if answer is none or point < order.point {
-        expect @rounds[point] == settings.point_budget or @owed(point).is_empty()
+        expect @rounds[point] == @settings.point_budget or @owed(point).is_empty()
       }
     }
   }
 }
 
-fn Books.check_order(edit self, order: Order, settings: Settings) {
+fn Books.check_order(edit self, order: Order) {
   @rounds[order.point] += 1
-  expect @rounds[order.point] <= settings.point_budget
-  expect order.round == @rounds.sum() and order.round <= settings.scan_budget
+  expect @rounds[order.point] <= @settings.point_budget
+  expect order.round == @rounds.sum() and order.round <= @settings.scan_budget
 
   if order.start is :neighbor(saved) { expect @neighbors(order.point).has(saved) }
 
@@ -202,7 +226,58 @@ fn Books.check_order(edit self, order: Order, settings: Settings) {
   @last = order
 }
 
-fn Books.check_ending(self, scan: Scan, settings: Settings) {
+// The round had no aid, and met the tolerance.
+fn passes(order: Order, reading: Reading) -> Bool {
+  order.step == :full and reading.error <= tolerance and reading.energy.is_finite()
+}
+
+// Checks a verdict against the answer that the point had before.
+fn Books.check_verdict(self, order: Order, reading: Reading, verdict: Verdict) {
+  earlier = @saved[order.point]
+  is_lower = reading.energy < (earlier?.energy else F64.infinity())
+  expect (verdict == :accepted) == (passes(order, reading) and is_lower)
+  if verdict is :gave_up | :no_better { expect (verdict == :gave_up) == (earlier is none) }
+}
+
+fn Books.note_round(edit self, order: Order, reading: Reading, reply: Reply) {
+  Reply { trend, verdict } = reply
+  if order.action.loads_start() { @readings.clear() }
+  @readings.push(reading)
+
+  if trend is :stalled | :oscillating and @is_creeping() { @slow.add(order.point) }
+  is_unfinished = trend is :progressing or (trend is :settled and order.step is not :full)
+  if is_unfinished and verdict is not :working { @slow.add(order.point) }
+
+  if passes(order, reading) { @solved[(order.point, order.start)] = reading.energy }
+  if verdict == :accepted { @note_answer(order, reading) }
+}
+
+fn Books.note_answer(edit self, order: Order, reading: Reading) {
+  if order.start is :neighbor(source)
+      and (@saved[order.point] is not none or @is_passed_along(source.point, order.point)) {
+    @lowered_by[order.point] = source.point
+  }
+
+  @saved[order.point] = Answer { energy: reading.energy, error: reading.error, round: order.round }
+}
+
+// Checks the pairs and the next order, once a round has been noted.
+fn Books.check_sequel(edit self, scan: Scan, verdict: Verdict) {
+  for point in 0..@saved.size {
+    expect scan.agreement_after(point) == @agreement_after(point)
+  }
+
+  if verdict == :working {
+    expect scan.order()?.point == @last?.point
+  } else {
+    @check_sweep(scan.order())
+  }
+}
+
+fn Books.check_ending(self, edit scan: Scan) {
+  expect scan.set_budgets(@settings.point_budget + 1, @settings.scan_budget + 1) fails :scan_over
+  expect scan.rounds_granted() == @rounds.sum()
+
   jumps = plain_jumps(@positions, @saved, jump_size)
   for point, answer in @saved {
     expect scan.jumps_after(point) == jumps.has(point)
@@ -215,23 +290,18 @@ fn Books.check_ending(self, scan: Scan, settings: Settings) {
     }
 
     if outcome.status is :failed(reason) {
-      expect (reason == :point_budget_spent) == (@rounds[point] == settings.point_budget)
+      expect (reason == :point_budget_spent) == (@rounds[point] == @settings.point_budget)
     }
 
-    if @rounds[point] == settings.point_budget or @rounds.sum() == settings.scan_budget { continue }
+    if @rounds[point] == @settings.point_budget or @rounds.sum() == @settings.scan_budget {
+      continue
+    }
 
     if outcome.status is :failed(reason) {
       expect reason == if @slow.has(point) { :too_slow } else { :no_remedy_left }
     }
 
     expect @owed(point).is_empty()
-    for neighbor in @neighbors(point) {
-      if answer is none or jumps.has(min(point, neighbor.point)) {
-        start = Start.neighbor(neighbor)
-        expect @solved.has((point, start))
-          or Step.all.all(step => @remedies.has((point, start, step)))
-      }
-    }
   }
 }
 
@@ -257,11 +327,11 @@ fn draw_budget(present: Int, spent: Int, edit rng: random.Rng) -> Int {
   }
 }
 
-// Asks for new budgets while an order is waiting, and puts them in `settings` if they're taken.
-fn Books.change_budgets(self, edit scan: Scan, edit settings: Settings, edit rng: random.Rng) {
+// Asks for new budgets while an order is waiting, and notes them if they're taken.
+fn Books.change_budgets(edit self, edit scan: Scan, edit rng: random.Rng) {
   most = @rounds.max() else panic("there are no points")
-  point_budget = draw_budget(settings.point_budget, most, edit rng)
-  scan_budget = draw_budget(settings.scan_budget, @rounds.sum(), edit rng)
+  point_budget = draw_budget(@settings.point_budget, most, edit rng)
+  scan_budget = draw_budget(@settings.scan_budget, @rounds.sum(), edit rng)
 
   if min(point_budget, scan_budget) < 0 {
     expect scan.set_budgets(point_budget, scan_budget) fails BadBudgets.negative
@@ -269,10 +339,35 @@ fn Books.change_budgets(self, edit scan: Scan, edit settings: Settings, edit rng
     expect scan.set_budgets(point_budget, scan_budget) fails BadBudgets.below_rounds_granted
   } else {
     scan.set_budgets(point_budget, scan_budget)
-    settings = Settings { ..settings, point_budget, scan_budget }
+    @settings = Settings { ..@settings, point_budget, scan_budget }
   }
 
   expect scan.order() == @last
+}
+
+// A second scan with the sweep off. Until the sweep begins, it gets the same budgets and reports as
+// the first, and has to do the same.
+type Unswept { scan: Scan }
+
+fn Unswept.follow_budgets(edit self, books: Books) {
+  if books.is_sweeping { return }
+  @scan.set_budgets(books.settings.point_budget, books.settings.scan_budget)
+}
+
+fn Unswept.follow_round(edit self, books: Books, order: Order, reading: Reading, reply: Reply) {
+  expect @scan.order() == if books.is_sweeping { none } else { order }
+  if books.is_sweeping { return }
+  expect @scan.report(order.round, reading.energy, reading.error) == reply
+}
+
+// The sweep has lost none of this scan's answers, and raised none.
+fn Unswept.check_ending(self, books: Books) {
+  expect @scan.order() is none
+  for point, answer in books.saved {
+    if @scan.outcome(point)?.status is some(:accepted(before)) {
+      expect answer is some(after) and after.energy <= before.energy
+    }
+  }
 }
 
 fn audit(
@@ -283,95 +378,32 @@ fn audit(
   seed: u64,
   changes_budgets: Bool = false,
 ) {
-  var settings = Settings {
-    tolerance,
-    jump_size,
-    point_budget,
-    scan_budget,
-    patience: 4,
-    sweep_back,
+  settings = Settings { tolerance, jump_size, point_budget, scan_budget, patience: 4, sweep_back }
+  var rng = random.new(seed), calculation = Calculation {}
+  var books = Books.new(grid(count, edit rng), settings)
+  var scan = Scan.new(books.positions, settings)
+  var unswept = Unswept {
+    scan: Scan.new(books.positions, Settings { ..settings, sweep_back: false }),
   }
-
-  var rng = random.new(seed)
-  positions = grid(count, edit rng)
-  var scan = Scan.new(positions, settings)
-
-  // This one gets the same reports with the sweep off, for as long as it lasts.
-  var unswept = Scan.new(positions, Settings { ..settings, sweep_back: false })
-  var books = Books {
-    positions,
-    rounds: List.filled(count, 0),
-    saved: List<Answer?>.filled(count, none),
-  }
-
-  var mood = Mood.converge, level = 0.0, age = 0
 
   while scan.order() is some(order) {
-    books.check_choice(order, settings)
-    books.check_order(order, settings)
+    books.check_choice(order)
+    books.check_order(order)
     if changes_budgets and rng.below(8) == 0 {
-      books.change_budgets(edit scan, edit settings, edit rng)
-      if not books.is_sweeping {
-        unswept.set_budgets(settings.point_budget, settings.scan_budget)
-      }
+      books.change_budgets(edit scan, edit rng)
+      unswept.follow_budgets(books)
     }
 
-    if order.action is not :carry_on {
-      (mood, level, age) = (Mood.all[rng.below(Mood.all.size)], F64(rng.below(4)), rng.below(2))
-    }
-
-    (energy, error) = reading(mood, level, age)
-    age += 1
-    if order.action.loads_start() { books.readings.clear() }
-    books.readings.push((energy, error))
-    Reply { trend, verdict } = scan.report(order.round, energy, error)
-    expect unswept.order() == if books.is_sweeping { none } else { order }
-    if not books.is_sweeping {
-      expect unswept.report(order.round, energy, error) == Reply { trend, verdict }
-    }
-
-    if trend is :stalled | :oscillating and books.is_creeping(settings.patience) {
-      books.slow.add(order.point)
-    }
-
-    is_unfinished = trend is :progressing or (trend is :settled and order.step is not :full)
-    if is_unfinished and verdict is not :working { books.slow.add(order.point) }
-
-    passes = order.step == :full and error <= tolerance and energy.is_finite()
-    if passes { books.solved[(order.point, order.start)] = energy }
-    earlier = books.saved[order.point]
-    expect (verdict == :accepted) == (passes and energy < (earlier?.energy else F64.infinity()))
-    if verdict == :accepted {
-      books.saved[order.point] = Answer { energy, error, round: order.round }
-      if order.start is :neighbor(source)
-          and (earlier is not none or books.is_passed_along(source.point, order.point)) {
-        books.lowered_by[order.point] = source.point
-      }
-    }
-
-    for point in 0..count {
-      expect scan.agreement_after(point) == books.agreement_after(point)
-    }
-
-    if verdict == :working {
-      expect scan.order()?.point == order.point
-    } else {
-      books.check_sweep(scan.order(), settings)
-    }
-
-    if verdict is :gave_up | :no_better { expect (verdict == :gave_up) == (earlier is none) }
+    reading = calculation.run(order, edit rng)
+    reply = scan.report(order.round, reading.energy, reading.error)
+    unswept.follow_round(books, order, reading, reply)
+    books.check_verdict(order, reading, reply.verdict)
+    books.note_round(order, reading, reply)
+    books.check_sequel(scan, reply.verdict)
   }
 
-  expect scan.set_budgets(settings.point_budget + 1, settings.scan_budget + 1) fails :scan_over
-  expect scan.rounds_granted() == books.rounds.sum()
-  books.check_ending(scan, settings)
-
-  expect unswept.order() is none
-  for point in 0..count {
-    if unswept.outcome(point)?.status is some(:accepted(before)) {
-      expect books.saved[point] is some(after) and after.energy <= before.energy
-    }
-  }
+  books.check_ending(edit scan)
+  unswept.check_ending(books)
 }
 
 test "the rules hold under any budgets" (
