@@ -4,7 +4,7 @@
 #include <stdlib.h>
 #include <time.h>
 
-#include "expect.h"
+#include "helpers.h"
 #include "nurse.h"
 
 enum { MOST_POINTS = 100000 };
@@ -16,19 +16,32 @@ typedef enum { EASY, CLIFF, STUCK, BROKEN, RUNAWAY } Kind;
 
 static Kind kinds[MOST_POINTS];
 
+// What's done to the budgets before every report. Wavering raises the point budget by 1, and cuts it
+// again if that's allowed. Rationing changes it by 1, and leaves the scan just one more round.
+typedef enum { STEADY, WAVERING, RATIONED } Budgeting;
+
 typedef struct {
   int count;
   int64_t point_budget;
   bool sweep_back;
-  // Whether to raise the point budget by 1 before every report, and cut it again if that's allowed.
-  bool wavers;
+  Budgeting budgeting;
   int seconds;
 } Plan;
 
 typedef struct {
   int64_t rounds;
-  int failed, on_lowest;
+  // The pairs that are agreed are only counted if no point has failed.
+  int failed, on_lowest, agreed;
 } Tally;
+
+static void change_budgets(nurse_Scan *scan, Plan plan, int64_t round) {
+  if (plan.budgeting == WAVERING) {
+    (void)nurse_Scan_set_budgets(scan, plan.point_budget + 1, INT64_MAX);
+    (void)nurse_Scan_set_budgets(scan, plan.point_budget, INT64_MAX);
+  } else if (plan.budgeting == RATIONED) {
+    set_budgets(scan, plan.point_budget + round % 2, round + 1);
+  }
+}
 
 // The last point's cliff is the lowest, at -1.
 static Tally run(Plan plan) {
@@ -38,9 +51,7 @@ static Tally run(Plan plan) {
                              .scan_budget = INT64_MAX, .patience = 8, .sweep_back = plan.sweep_back};
 
   clock_t deadline = clock() + plan.seconds * CLOCKS_PER_SEC;
-  nurse_ScanOrBadSetup made = nurse_Scan_new((nurse_F64Slice){positions, plan.count}, &settings);
-  EXPECT(made.kind == nurse_ScanOrBadSetup_ok);
-  nurse_Scan *scan = &made.ok;
+  nurse_Scan made = new_scan(positions, plan.count, &settings), *scan = &made;
 
   double start = 0.0;
   int age = 0;
@@ -52,11 +63,7 @@ static Tally run(Plan plan) {
       age = 0;
     }
 
-    if (plan.wavers) {
-      (void)nurse_Scan_set_budgets(scan, plan.point_budget + 1, INT64_MAX);
-      (void)nurse_Scan_set_budgets(scan, plan.point_budget, INT64_MAX);
-    }
-
+    change_budgets(scan, plan, order.round);
     age++;
     double energy = start, error = 0.0;
     switch (kinds[order.point]) {
@@ -67,9 +74,8 @@ static Tally run(Plan plan) {
       case RUNAWAY: energy = start - 0.01 * age, error = age; break;
     }
 
-    nurse_ReplyOrBadReport reply = nurse_Scan_report(scan, order.round, energy, error);
-    EXPECT(reply.kind == nurse_ReplyOrBadReport_ok);
-    if (reply.ok.verdict == nurse_Verdict_accepted) saved[order.point] = energy;
+    nurse_Reply reply = report(scan, order.round, energy, error);
+    if (reply.verdict == nurse_Verdict_accepted) saved[order.point] = energy;
   }
 
   Tally tally = {.rounds = nurse_Scan_rounds_granted(scan)};
@@ -79,9 +85,19 @@ static Tally run(Plan plan) {
     tally.on_lowest += status.kind == nurse_Status_accepted && status.accepted.energy == -1.0;
   }
 
+  if (tally.failed == 0) tally.agreed = count_pairs(scan, plan.count, nurse_Agreement_agreed);
   EXPECT(clock() < deadline);
   nurse_drop_Scan(scan);
   return tally;
+}
+
+// This takes a small part of a second, unless the search goes back over finished points, or a change
+// of the budgets visits every point or puts them all back on the agenda.
+static void test_easy_sweep(Budgeting budgeting) {
+  for (int i = 0; i < MOST_POINTS; i++) kinds[i] = EASY;
+  Tally tally = run((Plan){.count = MOST_POINTS, .point_budget = 200, .sweep_back = true,
+                           .budgeting = budgeting, .seconds = 5});
+  EXPECT(tally.rounds == 2 * MOST_POINTS && tally.agreed == MOST_POINTS - 1);
 }
 
 static void test_runaways_beside_a_failed_stretch(void) {
@@ -120,12 +136,14 @@ static void test_drawn_scans(void) {
     Plan plan = {.count = MOST_POINTS, .seconds = 5};
     plan.point_budget = (int[]){2, 10, 40}[draw(3)];
     plan.sweep_back = draw(2);
-    plan.wavers = draw(3) == 0;
+    plan.budgeting = draw(3) == 0 ? WAVERING : STEADY;
     EXPECT(run(plan).failed <= 16000);
   }
 }
 
 int main(void) {
+  test_easy_sweep(STEADY);
+  test_easy_sweep(RATIONED);
   test_drawn_scans();
   test_runaways_beside_a_failed_stretch();
   test_scattered_points_with_no_rounds_left();

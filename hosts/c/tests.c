@@ -1,27 +1,14 @@
-// Tests the library through its C interface.
+// Tests the library through its C interface. The tests of its speed are in large.c.
 #include <math.h>
 #include <stdio.h>
 #include <stdlib.h>
-#include <time.h>
 
-#include "expect.h"
+#include "helpers.h"
 #include "molecule.h"
 #include "nurse.h"
 
 static const nurse_Settings usual = {
     .tolerance = 1e-8, .jump_size = 0.01, .point_budget = 200, .scan_budget = 10000, .patience = 8};
-
-static nurse_Scan new_scan(const double *positions, size_t count, const nurse_Settings *settings) {
-  nurse_ScanOrBadSetup made = nurse_Scan_new((nurse_F64Slice){positions, count}, settings);
-  EXPECT(made.kind == nurse_ScanOrBadSetup_ok);
-  return made.ok;
-}
-
-static nurse_Reply report(nurse_Scan *scan, int64_t round, double energy, double error) {
-  nurse_ReplyOrBadReport reply = nurse_Scan_report(scan, round, energy, error);
-  EXPECT(reply.kind == nurse_ReplyOrBadReport_ok);
-  return reply.ok;
-}
 
 static void test_one_point(void) {
   nurse_Scan scan = new_scan((double[]){1.0}, 1, &usual);
@@ -73,47 +60,22 @@ static void test_reasons(void) {
   nurse_drop_Scan(&scan);
 }
 
-// Runs a scan of points whose energy is always 0, and returns how many pairs come out as `expected`.
-static int count_level_pairs(int count, const nurse_Settings *settings, int64_t rounds,
-                             nurse_Agreement expected) {
-  double *positions = malloc(count * sizeof(double));
-  EXPECT(positions);
-  for (int i = 0; i < count; i++) positions[i] = i;
-
-  nurse_Scan scan = new_scan(positions, count, settings);
+// Runs a scan of four points whose energy is always 0.
+static void expect_level_pairs(const nurse_Settings *settings, int64_t rounds, nurse_Agreement pair) {
+  nurse_Scan scan = new_scan((double[]){0.0, 1.0, 2.0, 3.0}, 4, settings);
   for (int64_t round = 1; round <= rounds; round++) report(&scan, round, 0.0, 0.0);
-  EXPECT(!nurse_Scan_order(&scan).is_some);
-
-  int found = 0;
-  for (int i = -1; i <= count; i++) {
-    nurse_AgreementOrNone pair = nurse_Scan_agreement_after(&scan, i);
-    EXPECT(pair.is_some == (0 <= i && i < count - 1));
-    found += pair.is_some && pair.value == expected;
-  }
-
+  EXPECT(!nurse_Scan_order(&scan).is_some && count_pairs(&scan, 4, pair) == 3);
   nurse_drop_Scan(&scan);
-  free(positions);
-  return found;
 }
 
 static void test_sweep(void) {
   // The usual settings leave `sweep_back` out.
-  EXPECT(count_level_pairs(4, &usual, 4, nurse_Agreement_unchecked) == 3);
+  expect_level_pairs(&usual, 4, nurse_Agreement_unchecked);
 
   nurse_Settings settings = usual;
   settings.sweep_back = true;
   settings.scan_budget = INT64_MAX;
-  EXPECT(count_level_pairs(4, &settings, 8, nurse_Agreement_agreed) == 3);
-
-  // This takes a small part of a second, unless the search goes back over finished points.
-  clock_t began = clock();
-  EXPECT(count_level_pairs(100000, &settings, 200000, nurse_Agreement_agreed) == 99999);
-  EXPECT(clock() - began < 5 * CLOCKS_PER_SEC);
-}
-
-static void set_budgets(nurse_Scan *scan, int64_t point_budget, int64_t scan_budget) {
-  nurse_NothingOrBadBudgets set = nurse_Scan_set_budgets(scan, point_budget, scan_budget);
-  EXPECT(set.kind == nurse_NothingOrBadBudgets_ok);
+  expect_level_pairs(&settings, 8, nurse_Agreement_agreed);
 }
 
 static nurse_BadBudgets refusal(nurse_Scan *scan, int64_t point_budget, int64_t scan_budget) {
@@ -135,26 +97,6 @@ static void test_budgets(void) {
   EXPECT(refusal(&scan, 200, 10000) == nurse_BadBudgets_scan_over);
   nurse_Status status = nurse_Scan_outcome(&scan, 2).value.status;
   EXPECT(status.kind == nurse_Status_failed && status.failed == nurse_Reason_scan_budget_spent);
-  nurse_drop_Scan(&scan);
-}
-
-// This takes a small part of a second, unless a change visits every point or restarts the sweep's
-// search for nothing.
-static void test_new_budgets_in_every_round(void) {
-  enum { COUNT = 100000 };
-  static double positions[COUNT];
-  for (int i = 0; i < COUNT; i++) positions[i] = i;
-
-  nurse_Settings settings = usual;
-  settings.sweep_back = true;
-  clock_t began = clock();
-  nurse_Scan scan = new_scan(positions, COUNT, &settings);
-  for (int64_t round = 1; round <= 2 * COUNT; round++) {
-    set_budgets(&scan, 200 + round % 2, round + 1);
-    report(&scan, round, 0.0, 0.0);
-  }
-
-  EXPECT(!nurse_Scan_order(&scan).is_some && clock() - began < 5 * CLOCKS_PER_SEC);
   nurse_drop_Scan(&scan);
 }
 
@@ -238,7 +180,6 @@ int main(void) {
   test_reasons();
   test_sweep();
   test_budgets();
-  test_new_budgets_in_every_round();
   test_toy_molecule();
   test_long_scan();
   puts("The C tests passed.");
