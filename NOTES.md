@@ -23,8 +23,8 @@
 - A change of up to 16 rounding errors (about 4e-15 of the energy) is no rise, fall or turn, however small `jump_size` is. That also goes for the swing that keeps a calculation from being too slow.
 
 **Remedies**
-- A remedy is a step size (1, 1/2, 1/4, 1/8 or 1/16) from a starting answer. A neighbor's answer that has been replaced counts as a new starting answer.
-- The largest untried step comes first, and for each step, the starts are tried in the order left neighbor, right neighbor, fresh guess.
+- A neighbor's answer that has been replaced counts as a new start.
+- When a point needs a start, the largest untried step comes first, and for each step, the starts are tried in the order left neighbor, right neighbor, fresh guess.
 - Oscillation and a breakdown get the next smaller step from the same start.
 - A stall at a full step gets an untried start if there is one, and any other stall gets the next smaller step. A start that was left early gets its smaller steps later.
 - The next smaller step goes on from where the calculation is, as `smaller_steps`, unless it has broken down or is worse off. Then it's a `restart` from the same start, even in a second approach.

@@ -37,10 +37,26 @@ diff dist/marks.txt - <<EOF
 16: two solutions meet here
 EOF
 
-# Callers copy README.md's C, so it all has to compile, and its program has to find its square roots.
-awk '/^```/ { is_c = $0 == "```c"; next } is_c' README.md > dist/readme.c
+# Prints README.md's blocks in one language, or with a number, just that one of them.
+readme_blocks() {
+  awk -v fence="\`\`\`$1" -v only="${2:-0}" '
+    /^```/ { is_inside = $0 == fence; count += is_inside; next }
+    is_inside && (only == 0 || count == only)' README.md
+}
+
+# Callers copy README.md's C, so it all has to compile.
+readme_blocks c > dist/readme.c
 compile readme dist/readme.c
-dist/readme > dist/readme.txt
+
+# Its first example has to print what it shows, by the commands that it shows. The library is built
+# already.
+mkdir -p dist/newcomer/dist
+ln -sfn ../../c dist/newcomer/dist/c
+readme_blocks c 1 > dist/newcomer/example.c
+readme_blocks sh 1 | grep -v '^stet release' | (cd dist/newcomer && sh -e) > dist/readme.txt
+readme_blocks text 1 | diff dist/readme.txt -
+
+# What it shows has to be the square roots.
 diff dist/readme.txt - <<EOF
 0: -1.414214
 1: -1.581139
