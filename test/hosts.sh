@@ -50,10 +50,11 @@ compile readme dist/readme.c
 
 # Its first example has to print what it shows, by the commands that it shows. The library is built
 # already.
-mkdir -p dist/newcomer/dist
-ln -sfn ../../c dist/newcomer/dist/c
-readme_blocks c 1 > dist/newcomer/example.c
-readme_blocks sh 1 | grep -v '^stet release' | (cd dist/newcomer && sh -e) > dist/readme.txt
+folder=$(mktemp -d)
+trap 'rm -rf "$folder"' EXIT
+ln -s "$PWD/dist" "$folder/dist"
+readme_blocks c 1 > "$folder/example.c"
+readme_blocks sh 1 | grep -v '^stet release' | (cd "$folder" && sh -e) > dist/readme.txt
 readme_blocks text 1 | diff dist/readme.txt -
 
 # What it shows has to be the square roots.
