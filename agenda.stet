@@ -129,7 +129,14 @@ fn Agenda.take_back_set_aside(edit self, point_budget: Int) {
 }
 
 // Goes through the due points, and crosses each off until one has both work and rounds for it.
-fn Agenda.search(edit self, curve: Curve, ledger: Ledger, phase: Phase, near: Size) -> Request? {
+// Without `inline`, a scan takes up to 1% more instructions.
+inline fn Agenda.search(
+  edit self,
+  curve: Curve,
+  ledger: Ledger,
+  phase: Phase,
+  near: Size,
+) -> Request? {
   proved require @covers(curve, ledger.accounts, phase) and @set_aside_at == ledger.point_budget
 
   var from = max(near - 1, 0)
